@@ -1,0 +1,55 @@
+// The analyst's file of queries, and the key that each one is sent under.
+import codec
+import sha256
+
+// An amount of privacy budget, in whole micro-units.
+pub type Micros = Int where it >= 0
+
+// A query's place among the file's queries, counted from 1.
+pub type Position = Int where it >= 1
+
+pub data Query { position: Position, text: Text, cost: Micros }
+
+// The position is written out, and not hashed, so that two positions can never share a key.
+pub fn Query.key(self) -> Text { "{@position}-{codec.hex(sha256.sha256(@text))}" }
+
+pub proof fn a_query_keeps_its_key(a: Query, b: Query) {
+  claim if a.position == b.position and a.text == b.text { a.key() == b.key() }
+}
+
+pub proof fn positions_have_different_keys(a: Query, b: Query) {
+  claim if a.position != b.position { a.key() != b.key() }
+}
+
+pub table Mistake | message: LogLine {
+  bad_cost        | "the line has to begin with a cost in whole micro-units, such as 250000"
+  no_text         | "the cost has no query after it"
+}
+
+pub data BadLine { line_number: Int, mistake: Mistake }
+
+const blanks = ascii_set(" \t")
+
+// Reads lines such as "250000 count where age > 40". Blank lines and comments take no position.
+pub fn parse(file: Str) -> List<Query> {
+  claim if succeeds {
+    every index, query in result { query.position == index + 1 }
+  }
+
+  var queries = List<Query>()
+  for index, whole_line in file.trim_prefix("\u{feff}").lines() {
+    line = whole_line.trim()
+    if line.is_empty() or line.starts_with("#") { continue }
+
+    line_number = index + 1
+    cost_end = line.find_in(blanks) else line.size
+    cost = parse_cost(line[..cost_end]) else fail BadLine { line_number, mistake: :bad_cost }
+    text = line[cost_end..].trim()
+    if text.is_empty() { fail BadLine { line_number, mistake: :no_text } }
+    queries.push(Query { position: queries.size + 1, text, cost })
+  }
+
+  queries
+}
+
+fn parse_cost(digits: Str) -> Micros? { Micros.of(try digits.parse_digits(10)) }

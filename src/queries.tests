@@ -1,0 +1,27 @@
+test "comments, blank lines and outer spaces don't change a query or its position" {
+  file = "\u{feff}# ages\r\n\r\n  250000 count where age > 40  \r\n0\tsum  income # net\n"
+  expect parse(file) == [
+    Query { position: 1, text: "count where age > 40", cost: 250_000 },
+    Query { position: 2, text: "sum  income # net", cost: 0 },
+  ]
+}
+
+expect parse("").is_empty()
+expect parse("9223372036854775807 count")[0].cost == Int.max_value()
+expect parse("# costs\n5 \n") fails BadLine { line_number: 2, mistake: :no_text }
+
+test "a cost that isn't a whole number of micro-units is refused" {
+  cost = each("0.25", "-1", "+1", "1e3", "1,000", "9223372036854775808", "sum", "5é")
+  expect parse("1 count\n{cost} count") fails BadLine { line_number: 2, mistake: :bad_cost }
+}
+
+test "any file is either read or refused" (file: Text) {
+  queries = parse(file) catch BadLine(_) { return }
+  expect queries.all(query => not query.text.is_blank())
+}
+
+// A key that changed between releases would have the server charge an unanswered query again.
+test "a key is the position and the SHA-256 of the text" {
+  expect Query { position: 12, text: "abc", cost: 5 }.key()
+    == "12-ba7816bf8f01cfea414140de5dae2223b00361a396177a9cb410ff61f20015ad"
+}
