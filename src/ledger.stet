@@ -1,0 +1,131 @@
+// The accounts: what has been spent, and what the server may have charged besides. Nothing here
+// touches a file or the network.
+import ./queries { Micros, Query }
+
+// `value` is the server's noisy number, as it wrote it.
+pub data Answer { query: Query, value: Text }
+
+// `held` has the queries that were sent, and may have been charged, but have no answer.
+pub type Ledger {
+  pub readonly answers: List<Answer> = [],
+  pub readonly spent: Micros = 0,
+  pub readonly held: List<Query> = [],
+}
+  // The total is the sum of the costs of the answered queries.
+  claim @spent == @answers.sum(answer => answer.query.cost)
+
+  // They're in file order, so none is counted twice.
+  claim every index, answer in @answers { answer.query.position == index + 1 }
+
+// The cost of a request that's on its way. Only `Ledger.settle` can finish it, so no path can
+// forget to say what became of the request.
+pub unique type Charge { pub readonly query: Query, pub readonly was_held: Bool } must finish
+
+// What one request showed about its query's charge.
+pub type Outcome =
+  | answered(Text)
+  | never_charged  // The server refused the query for good, and says that its key has no charge.
+  | had_no_effect  // This request charged nothing, but an earlier one may have.
+  | maybe_charged
+
+pub type Refusal = out_of_order | over_budget
+
+pub fn Ledger.new() -> Ledger {
+  claim result.answers.is_empty() and result.held.is_empty()
+
+  Ledger {}
+}
+
+pub fn Ledger.held_total(self) -> Int { @held.sum(query => query.cost) }
+
+// Returns what's left of the budget for this query, which is negative if the budget is overspent.
+// A query's own hold doesn't count against it, since the server charges a key only once.
+pub fn Ledger.remaining_for(self, query: Query, budget: Micros) -> Int {
+  budget - @spent - @held_total() + if @held.has(query) { query.cost } else { 0 }
+}
+
+// The most that the server can have charged.
+pub spec fn Ledger.exposure(self) -> Int {
+  @answers.sum(answer => answer.query.cost) + @held.sum(query => query.cost)
+}
+
+// Holds the query's cost, so that a request for it may be sent.
+pub fn Ledger.reserve(edit self, query: Query, budget: Micros) -> Charge {
+  // Just the first unanswered query is allowed, and just when the budget covers it.
+  spec extra = if (old @held).has(query) { 0 } else { query.cost }
+  claim succeeds
+    == (query.position == old @answers.size + 1 and (old self).exposure() + extra <= budget)
+  claim if succeeds {
+    result.query == query and result.was_held == (old @held).has(query)
+  }
+
+  claim if succeeds {
+    @held == if result.was_held { old @held } else { old @held + [query] }
+  }
+
+  claim if fails { @held == old @held }
+  claim @answers == old @answers
+
+  // Even if the server charges for everything that's unanswered, the budget isn't overspent.
+  claim if succeeds { @held.has(query) and @exposure() <= budget }
+
+  if query.position != @answers.size + 1 { fail Refusal.out_of_order }
+  if query.cost > @remaining_for(query, budget) { fail Refusal.over_budget }
+
+  was_held = @held.has(query)
+  if not was_held { @held.push(query) }
+  Charge { query, was_held }
+}
+
+// Confirms the charge, releases it or leaves it held.
+pub fn Ledger.settle(edit self, take charge: Charge, outcome: Outcome) {
+  proved require charge.query.position == @answers.size + 1
+
+  spec settled = old charge.query
+  claim if outcome is :answered(value) {
+    @answers == old @answers + [Answer { query: settled, value }]
+  } else {
+    @answers == old @answers
+  }
+
+  // A cost stays held for as long as the server may have charged it without answering.
+  claim if outcome is :maybe_charged or (outcome is :had_no_effect and old charge.was_held) {
+    @held == old @held
+  } else {
+    @held == (old @held).filter(other => other != settled)
+  }
+
+  Charge { query, was_held } = take charge
+  match outcome {
+    :answered(value) => @confirm(query, value)
+    :never_charged => @release(query)
+    :had_no_effect => if not was_held { @release(query) }
+    :maybe_charged => {}
+  }
+}
+
+fn Ledger.confirm(edit self, query: Query, value: Str) {
+  proved require query.position == @answers.size + 1
+
+  @release(query)
+  @answers.push(Answer { query, value })
+  @spent += query.cost
+}
+
+fn Ledger.release(edit self, query: Query) { @held.retain(other => other != query) }
+
+// Returns a query that the file has to have as it is, but doesn't. An answered query can't change
+// or move. An unanswered one can be replaced, but not given another cost under the same key.
+pub fn Ledger.first_conflict(self, queue: [Query]) -> Query? {
+  claim if result is none {
+    every index, answer in @answers { queue.get(index) == answer.query }
+  }
+
+  for index, answer in @answers {
+    if queue.get(index) != answer.query { return answer.query }
+  }
+
+  @held.first_where(sent => {
+    queue.get(sent.position - 1) is some(now) and now.text == sent.text and now.cost != sent.cost
+  })
+}

@@ -1,0 +1,67 @@
+const first = Query { position: 1, text: "count", cost: 30 }
+const second = Query { position: 2, text: "sum age", cost: 70 }
+
+fn Ledger.send(edit self, query: Query, budget: Micros, outcome: Outcome) {
+  charge = @reserve(query, budget)
+  @settle(charge, outcome)
+}
+
+test "a query is counted once, however many times it's sent" {
+  var ledger = Ledger.new()
+  for _ in 0..3 { ledger.send(first, 30, :maybe_charged) }
+  expect ledger.spent == 0 and ledger.held == [first]
+
+  ledger.send(first, 30, :answered("4"))
+  expect ledger.spent == 30 and ledger.held.is_empty()
+  expect ledger.send(first, 100, :answered("4")) fails Refusal.out_of_order
+}
+
+test "the budget can be spent to its last micro-unit, and no further" {
+  var ledger = Ledger.new()
+  ledger.send(first, 100, :answered("4"))
+  expect ledger.send(second, each(0, 29, 99), :answered("5")) fails Refusal.over_budget
+  ledger.send(second, 100, :answered("5"))
+  expect ledger.spent == 100
+}
+
+test "the largest costs don't overflow" {
+  most = Int.max_value()
+  var ledger = Ledger.new()
+  ledger.send(Query { ..first, cost: most }, most, each(:maybe_charged, :answered("1")))
+  next = Query { position: ledger.answers.size + 1, text: "sum age", cost: most }
+  expect ledger.send(next, each(0, most), :answered("2")) fails Refusal.over_budget
+}
+
+test "only the server's word releases a cost that's in doubt" {
+  var ledger = Ledger.new()
+  ledger.send(first, 100, :had_no_effect)
+  expect ledger.held.is_empty()
+
+  ledger.send(first, 100, :maybe_charged)
+  ledger.send(first, 100, :had_no_effect)
+  expect ledger.held == [first]
+
+  ledger.send(first, 100, :never_charged)
+  expect ledger.held.is_empty()
+}
+
+test "a query that's replaced while in doubt stays held" {
+  var ledger = Ledger.new()
+  ledger.send(first, 100, :maybe_charged)
+  ledger.send(Query { ..first, text: "count where age > 40" }, 100, :answered("4"))
+  expect ledger.spent == 30 and ledger.remaining_for(second, 100) == 40
+}
+
+test "a file may grow, but what was charged can't change" {
+  var ledger = Ledger.new()
+  ledger.send(first, 100, :answered("4"))
+  ledger.send(second, 100, :maybe_charged)
+  expect ledger.first_conflict([first, second, Query { ..first, position: 3 }]) is none
+  expect ledger.first_conflict([first]) is none
+  expect ledger.first_conflict([first, Query { ..second, text: "sum pay", cost: 1 }]) is none
+
+  expect ledger.first_conflict([]) == first
+  expect ledger.first_conflict([Query { ..first, text: "sum pay" }, second]) == first
+  expect ledger.first_conflict([Query { ..first, cost: 1 }, second]) == first
+  expect ledger.first_conflict([first, Query { ..second, cost: 1 }]) == second
+}
