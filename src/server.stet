@@ -1,0 +1,114 @@
+// One request to the noisy-answer server, and what its reply means. README.md has the protocol.
+import json { Json }
+import time
+import web
+import ./ledger { Outcome }
+import ./queries { Micros, Query }
+
+pub type Server { api: web.Client }
+
+// The client has no `retry`, since every try has to go through the ledger and the pacer.
+pub fn at(url: Url, timeout: Duration) -> Server {
+  Server { api: web.Client { site: web.site(url), timeout } }
+}
+
+pub type Status =
+  | answered
+  | busy     // The server has asked for fewer requests.
+  | failed   // Another try may work.
+  | refused  // Another try would end the same way.
+
+// `wait` is what the server asked for, and `reason` is for the analyst to read.
+pub data Reply {
+  status: Status,
+  outcome: Outcome,
+  was_already_charged: Bool = false,
+  wait: Duration? = none,
+  reason: Text = "",
+}
+
+data Question is Json { query: Text, cost: Micros }
+
+data Body { answer: Text? = none, already_charged: Bool? = none, error: Text? = none }
+
+// Sends the query once.
+pub fn Server.ask(self, query: Query) -> Reply {
+  key = query.key()
+  body = json.encode(Question { query: query.text, cost: query.cost })
+  request = web.Request {
+    method: "POST",
+    headers: [("idempotency-key", key)],
+    body: :json(body),
+    effect: :once,        // Otherwise the key would let the connection pool resend it, unpaced.
+    truncate_body: true,  // A Retry-After header counts even if the body breaks off.
+  }
+
+  sent = @api.send("/queries", request)
+  match sent {
+    :response(response) => read_response(response, Clock.now())
+    :not_sent(cause) => Reply {
+      status: if cause.is_lasting() { :refused } else { :failed },
+      outcome: :had_no_effect,
+      reason: sent.describe(),
+    }
+    :invalid(_) => Reply { status: :refused, outcome: :had_no_effect, reason: sent.describe() }
+    :timed_out | :lost(_) | :canceled(_) | :truncated(_, _) | :too_large(_, _) => Reply {
+      status: :failed,
+      outcome: :maybe_charged,
+      reason: sent.describe(),
+    }
+  }
+}
+
+fn read_response(response: web.Response, now: Moment) -> Reply {
+  body = read_body(response.body)
+  wait = requested_wait(response, now)
+  was_already_charged = body.already_charged == true
+  if response.status == 200 and body.answer is some(answer) {
+    return Reply { status: :answered, outcome: :answered(answer), was_already_charged, wait }
+  }
+
+  status = status_of(response.status, wait is not none)
+  outcome = outcome_of(response.status, body.already_charged)
+  detail = body.error else "no answer"
+  Reply { status, outcome, was_already_charged, wait, reason: "HTTP {response.status}: {detail}" }
+}
+
+// A proxy's error page says nothing about the charge, and nor does a body that was cut off.
+fn read_body(bytes: [u8]) -> Body {
+  document = json.parse(bytes) catch json.Error(_) { return Body {} }
+  answer = document.at("answer").json()
+  is_number = answer.get(0) is some('-' | '0'..='9')
+  Body {
+    answer: if is_number { answer } else { none },
+    already_charged: document.at("already_charged").as_bool(),
+    error: document.at("error").as_text(),
+  }
+}
+
+// A date is measured by the server's own clock, in case this machine's is ahead of it.
+fn requested_wait(response: web.Response, now: Moment) -> Duration? {
+  server_now = time.parse_http(response.header("date") else "", now) else now
+  response.retry_after(server_now, limit: forever)
+}
+
+// These two tables are for a response with no answer. A 409 means that an earlier request with the
+// same key is still being worked on.
+table status_of(code: u16, asks_for_wait: Bool) -> Status {
+  429        | _    => :busy
+  503        | true => :busy
+  408 or 409 | _    => :failed
+  300..=499  | _    => :refused
+  _          | _    => :failed
+}
+
+// Only a final refusal can clear a key. After any other reply, an earlier request that timed out
+// may still reach the server and be charged.
+table outcome_of(code: u16, already_charged: Bool?) -> Outcome {
+  _          | some(true)  => :maybe_charged
+  408 or 409 | _           => :maybe_charged
+  429        | _           => :had_no_effect
+  400..=499  | some(false) => :never_charged
+  400..=499  | none        => :had_no_effect
+  _          | _           => :maybe_charged
+}
