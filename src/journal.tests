@@ -1,0 +1,67 @@
+import system { FakeDisk }
+
+with Fs, Disk, FileInfo, FileControl = FakeDisk.new()
+
+const path = "book/ledger.jsonl"
+const query = Query { position: 1, text: "count", cost: 30 }
+const sent = `{"sent":{"position":1,"text":"count","cost":30}}`
+
+const answered =
+  `{"ended":{"outcome":{"answered":"4.5"},"at":"1970-01-01T00:00:00.000Z","wait_ms":2000}}`
+
+fn history_of(contents: Str) -> History {
+  io.make_folders("book")
+  io.save(path, contents)
+  open("book").1
+}
+
+fn save_all(entries: [Entry]) {
+  var (journal, _) = open("book")
+  for entry in entries { journal.save(entry) }
+}
+
+test "what one run saves, the next one reads" {
+  ending = Ending { outcome: :answered("4.5"), at: Moment.epoch(), wait: 2s }
+  save_all([:sent(query), :ended(ending)])
+
+  expect io.read_text(path) == "{sent}\n{answered}\n"
+  (_, history) = open("book")
+  expect history.ledger.answers == [ledger.Answer { query, value: "4.5" }]
+  expect history.endings == [ending] and not history.was_cut_off
+}
+
+test "a request with no ending may have been charged" {
+  history = history_of("{sent}\n")
+  expect history.was_cut_off and history.ledger.held == [query] and history.ledger.spent == 0
+}
+
+test "a torn last line is cut off" {
+  size = each(0..=answered.size)
+  torn = each(answered[..size], "{"\u{0}".repeat(size + 1)}{answered[size..]}\n")
+  expect history_of("{sent}\n{torn}").was_cut_off
+  expect io.read_text(path) == "{sent}\n"
+}
+
+test "any other damage is refused, and left as it is" {
+  (contents, line_number) = each(
+    ("oops\n{answered}\n", 1),
+    ("\n{sent}\n", 1),
+    ("{answered}\n", 1),
+    ("{sent}\n{sent}\n", 2),
+    ("{sent}\n\{\"unknown\":1}\n", 2),
+    ("{sent}\n{answered}\n{sent}\n{answered}\n", 3),
+    ("{sent.replace("30", "-30")}\n", 1),
+  )
+  expect history_of(contents) fails Damaged { line_number }
+  expect io.read_text(path) == contents
+}
+
+test "a ledger that's open can't be opened again" {
+  _first = open("book")
+  expect open("book") fails io.Error { reason: :busy, .. }
+}
+
+test "any entries read back as they were written" (entries: List<Entry>) {
+  contents = entries.map(entry => line_for(entry)).join("")
+  expect read_entries(without_torn_end(contents)) == entries
+}
