@@ -1,0 +1,138 @@
+// Takes a query through its tries: reserve the cost, wait for a turn, write it down, send, settle.
+import backoff
+import tasks
+import ./journal { Ending, Journal }
+import ./ledger { Answer, Ledger }
+import ./pacer { MaxRequests, Pacer, WindowLength }
+import ./queries { Micros, Query }
+import ./server { Reply, Server }
+
+const first_retry_delay = 1s
+const longest_retry_delay = 1m
+const shortest_wait_to_mention = 10s
+
+pub type Tries = Int where it >= 1
+
+pub data Limits { budget: Micros, max_requests: MaxRequests, window: WindowLength, tries: Tries }
+
+// Why a query has no answer. A Text is the last reply's reason.
+pub type Stop = over_budget | refused(Text) | out_of_tries(Text)
+
+pub type Sender {
+  pub readonly ledger: Ledger,
+  journal: Journal,
+  pacer: Pacer,
+  server: Server,
+  limits: Limits,
+}
+
+pub fn Sender.new(
+  take server: Server,
+  limits: Limits,
+  take journal: Journal,
+  take history: journal.History,
+) -> Sender {
+  pacer = Pacer.new(limits.max_requests, limits.window)
+  Sender { ledger: take history.ledger, journal, pacer, server, limits }
+}
+
+// Sends the first unanswered query until it has an answer, which is in the ledger when this
+// returns.
+pub fn Sender.answer(edit self, query: Query) -> Answer {
+  require query.position == @ledger.answers.size + 1
+
+  var failures = 0
+  loop {
+    reply = @try_once(query)
+    match reply.status {
+      :answered => {
+        if reply.was_already_charged {
+          Log.line("paced: query {query.position} had already been charged, and is counted once")
+        }
+
+        return @ledger.answers[query.position - 1]
+      }
+      :refused => fail Stop.refused(reply.reason)
+      :busy => {}
+      :failed => {
+        failures += 1
+        if failures == @limits.tries { fail Stop.out_of_tries(reply.reason) }
+      }
+    }
+
+    Log.line("paced: query {query.position} will be sent again: {reply.reason}")
+    sleep(backoff.delay_after(failures, first_retry_delay, longest_retry_delay))
+  }
+}
+
+fn Sender.try_once(edit self, query: Query) -> Reply {
+  // At most one request is sent, and only if the budget covers it on top of all that may have been
+  // charged, the pacer allows it, and it's on disk.
+  claim Server.ask.calls.size <= 1
+  claim before Server.ask(_, sent) {
+    extra = if (old @ledger).held.has(sent) { 0 } else { sent.cost }
+    sent == query
+      and sent.position == (old @ledger).answers.size + 1
+      and (old @ledger).exposure() + extra <= (old @limits).budget
+  }
+
+  claim before Server.ask(_, _) { last Pacer.delay returned none }
+  claim before Server.ask(_, sent) { Journal.save(entry: :sent(sent)) returned _ }
+
+  // The pacer is told of every request, and its outcome is on disk before this returns.
+  claim after Server.ask(_, _) returned _ { Pacer.count called }
+  claim if succeeds {
+    after Server.ask(_, _) returned reply {
+      any Journal.save(_, entry) returned _ {
+        entry is :ended(ending) and ending.outcome == reply.outcome
+      }
+    }
+  }
+
+  // The total grows by the query's cost if it's answered, and otherwise stays as it was.
+  claim @ledger.spent
+    == old @ledger.spent + if succeeds and result.outcome is :answered(_) { query.cost } else { 0 }
+
+  charge = @ledger.reserve(query, @limits.budget) catch refusal {
+    match refusal {
+      :over_budget => fail Stop.over_budget
+      :out_of_order => panic("only the first unanswered query is sent")
+    }
+  }
+
+  wait_for_turn(@pacer)
+  @journal.save(:sent(query)) catch e {
+    @ledger.settle(charge, :had_no_effect)
+    fail e
+  }
+
+  reply = @server.ask(query)
+  wait = wait_after(reply, @limits.window)
+  @pacer.count(Clock.monotonic(), wait)
+  @journal.save(:ended(Ending { outcome: reply.outcome, at: Clock.now(), wait })) catch e {
+    @ledger.settle(charge, :maybe_charged)  // That's how the next run will find it.
+    fail e
+  }
+
+  @ledger.settle(charge, reply.outcome)
+  reply
+}
+
+// A busy server that doesn't say how long to wait is given a whole window.
+fn wait_after(reply: Reply, window: Duration) -> Duration {
+  reply.wait else if reply.status is :busy { window } else { 0s }
+}
+
+fn wait_for_turn(pacer: Pacer) {
+  while pacer.delay(Clock.monotonic()) is some(delay) {
+    if delay >= shortest_wait_to_mention {
+      Log.line("paced: waiting {delay.round_up(1s)} until the server allows another request")
+    }
+
+    sleep(delay)
+  }
+}
+
+fn sleep(time: Duration) {
+  if tasks.sleep(time) is not :woke { panic("a run has no deadline, and nothing cancels it") }
+}

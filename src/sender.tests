@@ -1,0 +1,164 @@
+// These tests script a server's bytes and timing on a simulated network.
+import client
+import fake_net
+import system { FakeDisk }
+import test_peers { with_peers }
+import web
+
+with fake_net, Http = client.new_pool(quiet: true), Fs, Disk, FileInfo, FileControl = FakeDisk.new()
+
+const timeout = 5s
+const usual = Limits { budget: 100, max_requests: 100, window: 1m, tries: 3 }
+
+// What the server does with a request.
+type Move = answer | charge_in_silence | ask_to_wait(seconds: Int?) | break_down | refuse
+
+data Arrival { at_ms: Int, key: Text }
+
+// `charged` has the keys that the server charged.
+data Run { ledger: Ledger, stop: Stop?, arrivals: List<Arrival>, charged: Set<Text> }
+
+fn queue_costing(costs: [Micros]) -> List<Query> {
+  var queue = List<Query>()
+  for index, cost in costs {
+    queue.push(Query { position: index + 1, text: "count", cost })
+  }
+
+  queue
+}
+
+fn send_all(queue: [Query], limits: Limits) -> (Ledger, Stop?) {
+  (file, history) = journal.open("book")
+  var sender = Sender.new(server.at("http://noise:80", timeout), limits, file, history)
+  for query in queue {
+    _ = sender.answer(query) catch Stop(stop) { return (sender.ledger, stop) }
+  }
+
+  (sender.ledger, none)
+}
+
+fn steps_for(move: Move, was_charged: Bool) -> List<test_peers.Step> {
+  charge = `"already_charged":` + "{was_charged}"
+  match move {
+    :answer => test_peers.response_steps(20, 200, "\{\"answer\":7,{charge}}")
+    :charge_in_silence => []
+    :ask_to_wait(some(seconds)) => [
+      test_peers.send(
+        20,
+        "HTTP/1.1 429 Busy\r\nretry-after: {seconds}\r\ncontent-length: 0\r\n\r\n",
+      ),
+    ]
+    :ask_to_wait(none) => test_peers.response_steps(20, 429, "")
+    :break_down => test_peers.response_steps(20, 500, "")
+    :refuse => test_peers.response_steps(20, 400, "\{\"error\":\"no such column\",{charge}}")
+  }
+}
+
+// The server makes these moves in order, and then answers everything.
+fn play(queue: [Query], moves: [Move], limits: Limits = usual) -> Run {
+  var arrivals = List<Arrival>(), charged = Set<Text>()
+  played = with_peers(
+    24h,
+    [test_peers.Server { port: 80 }],
+    [],
+    (event, received) => {
+      request = test_peers.read_http_message(edit received) else return []
+      header = request.lines().first_where(line => line.starts_with("idempotency-key: "))
+        else panic("a request has no key")
+      key = header.trim_prefix("idempotency-key: ")
+      move = moves.get(arrivals.size) else :answer
+      arrivals.push(Arrival { at_ms: event.at_ms, key })
+
+      steps = steps_for(move, charged.has(key))
+      if move is :answer | :charge_in_silence { charged.add(key) }
+      steps
+    },
+    () => send_all(queue, limits) catch e { panic("{e}") },
+  )
+
+  (ledger, stop) = played.result else panic("the run didn't end")
+  Run { ledger, stop, arrivals, charged }
+}
+
+fn Run.gap_ms(self, from: Int, to: Int) -> Int { @arrivals[to].at_ms - @arrivals[from].at_ms }
+
+test "a query that times out is sent again under its key, and is counted once" {
+  queue = queue_costing([30, 70])
+  run = play(queue, [:charge_in_silence, :charge_in_silence])
+  expect run.arrivals.map(arrival => arrival.key) == [0, 0, 0, 1].map(index => queue[index].key())
+  expect run.stop is none and run.ledger.spent == 100 and run.ledger.held.is_empty()
+}
+
+test "it stops at the first query that's over budget, even if a later one isn't" {
+  run = play(queue_costing([60, 41, 1]), [])
+  expect run.stop == :over_budget and run.arrivals.size == 1 and run.ledger.spent == 60
+}
+
+test "requests use the whole limit and no more, and tries count toward it" {
+  run = play(queue_costing([1, 1, 1]), [:break_down], Limits { ..usual, max_requests: 2 })
+  expect run.arrivals.size == 4 and run.gap_ms(0, 1) < 1100
+  expect 60_000 <= run.gap_ms(0, 2) < 60_100 and 60_000 <= run.gap_ms(1, 3) < 60_100
+}
+
+test "each wait that the server asks for is kept, and uses up no try" {
+  moves: List<Move> = [:ask_to_wait(90), :ask_to_wait(none), :ask_to_wait(0)]
+  run = play(queue_costing([1]), moves, Limits { ..usual, tries: 1 })
+  expect run.stop is none
+  expect 90_000 <= run.gap_ms(0, 1) < 90_100 and 60_000 <= run.gap_ms(1, 2) < 60_100
+  expect 1000 <= run.gap_ms(2, 3) < 1100
+}
+
+test "when the tries run out, the cost is held and not spent" {
+  queue = queue_costing([30, 1])
+  run = play(queue, [:break_down, :break_down, :break_down])
+  expect run.stop is some(:out_of_tries(_)) and run.arrivals.size == 3
+  expect 1000 <= run.gap_ms(0, 1) < 1100 and 2000 <= run.gap_ms(1, 2) < 2100
+  expect run.ledger.spent == 0 and run.ledger.held == [queue[0]]
+}
+
+test "a refusal releases the cost unless the key was charged" {
+  first = each(Move.break_down, Move.charge_in_silence)
+  run = play(queue_costing([30, 1]), [first, :refuse])
+  expect run.stop == :refused("HTTP 400: no such column") and run.arrivals.size == 2
+  expect run.ledger.spent == 0 and run.ledger.held_total() == 30 * run.charged.size
+}
+
+test "a query's ledger entry is on disk before the next request is sent" {
+  run = play(queue_costing([1, 2, 3]), [:answer, :charge_in_silence])
+  expect run.ledger.spent == 6 and Http.send.calls.size == 4
+
+  // Each earlier request has its two lines, and this one has its first.
+  expect before Http.send(_, _, _) {
+    FileControl.append.calls.size == 2 * Http.send.calls.size + 1
+  }
+
+  expect before Http.send(_, _, _) {
+    after FileControl.append(_, _) returned _ { Disk.sync_yielding returned :done }
+  }
+}
+
+type Cost = Int where 0 <= it <= 40
+type Seconds = Int where 0 <= it <= 200
+
+test "the rules hold whatever the server does" (costs: List<Cost>, drawn: List<(u8, Seconds)>) {
+  moves = drawn.map(((choice, seconds)) => {
+    all: List<Move> = [:answer, :charge_in_silence, :ask_to_wait(seconds), :break_down, :refuse]
+    all[choice % 5]
+  })
+
+  queue = queue_costing(costs.map(cost => Micros(cost)))
+  run = play(queue, moves, Limits { ..usual, max_requests: 2 })
+
+  answered = queue[..run.ledger.answers.size]
+  charged = queue.filter(query => run.charged.has(query.key())).sum(query => query.cost)
+  expect (run.stop is none) == (answered.size == queue.size)
+  expect run.ledger.spent == answered.sum(query => query.cost)
+  expect run.ledger.spent <= charged <= run.ledger.spent + run.ledger.held_total() <= usual.budget
+
+  for index in 1..run.arrivals.size {
+    if index >= 2 { expect run.gap_ms(index - 2, index) >= 60_000 }
+    if moves.get(index - 1) is some(:ask_to_wait(some(seconds))) {
+      expect run.gap_ms(index - 1, index) >= seconds * 1000
+    }
+  }
+}
