@@ -1,22 +1,152 @@
-// paced QUERIES
+// paced QUERIES --server URL --ledger FOLDER --budget MICROS --limit N --window TIME
 //
-// Lists the queries in a file, each with its key.
+// Sends a file's queries to a noisy-answer server, and prints each answer beside its query.
 import cli
+import client
 import io
-import ./queries
+import settings
+import ./journal
+import ./ledger { Ledger }
+import ./pacer
+import ./queries { Query }
+import ./report
+import ./sender { Sender }
+import ./server
 
-// Lists the queries in a file, each with its key.
-data Options { file: cli.File }
+// Every request goes through the function that checks the budget, the pace and the ledger.
+claim never uses network except [server.Server.ask]
+claim never uses server.Server.ask except [Sender.try_once]
 
-Options is cli.Cli { file as "QUERIES" }
+// Sends queued queries to a noisy-answer server, within its request limit and your budget.
+data Options {
+  file: cli.File,              // a line for each query: its cost in micro-units, and then its text
+  server: cli.Setting,         // the server's address
+  ledger: cli.File,            // where spending is recorded. Use the same folder for every run
+  budget: queries.Micros,      // the whole budget, in micro-units
+  limit: pacer.MaxRequests,    // the most requests that the server allows in one window
+  window: pacer.WindowLength,  // the length of the server's window, such as 60s
+  timeout: Timeout = 10s,      // how long to wait for each reply
+  tries: sender.Tries = 5,     // stop when a query has failed this many times
+}
+
+Options is cli.Cli {
+  file as "QUERIES",
+  server as "--server URL",
+  ledger as "--ledger FOLDER",
+  budget as "--budget MICROS"
+}
+
+type Timeout = Duration where it > 0s
+
+table Ending   | exit_code: u8 {
+  over_budget  | 1
+  cannot_start | 2
+  refused      | 3
+  no_answer    | 4
+  cannot_write | 5
+}
+
+data Failure { ending: Ending, message: LogLine }
+
+fn cannot_start(message: LogLine) -> Failure { Failure { ending: :cannot_start, message } }
+
+fn read_queue(path: Path) -> List<Query> {
+  file = io.read_text(path) catch e { fail cannot_start("{e}") }
+  queries.parse(file) catch e {
+    fail cannot_start("line {e.line_number}: {e.mistake.message}")
+  }
+}
+
+fn start(options: Options, queue: [Query]) -> Sender {
+  url = settings.parse_url(options.server.setting())
+    else fail cannot_start("--server has to be an http or https URL")
+  remote = server.at(url, options.timeout) catch e { fail cannot_start("--server: {e}") }
+
+  (file, history) = journal.open(options.ledger.path()) catch e {
+    fail cannot_start(match e {
+      io.Error { reason: :busy, .. } => "another run is using the ledger"
+      io.Error(cause) => "can't open the ledger: {cause}"
+      journal.Damaged(damage) => "the ledger is damaged at line {damage.line_number}"
+    })
+  }
+
+  if history.ledger.first_conflict(queue) is some(sent) {
+    fail cannot_start(
+      "query {sent.position} was sent as {sent.text} at a cost of {sent.cost}, and has to stay that way"
+    )
+  }
+
+  limits = sender.Limits {
+    budget: options.budget,
+    max_requests: options.limit,
+    window: options.window,
+    tries: options.tries,
+  }
+
+  Sender.new(remote, limits, file, history)
+}
+
+fn print(text: Str) {
+  io.write_stdout(text) catch e {
+    fail Failure { ending: :cannot_write, message: "can't print the answers: {e}" }
+  }
+}
+
+fn explain(stop: sender.Stop, query: Query, remaining: Int) -> Failure {
+  match stop {
+    :over_budget => Failure {
+      ending: :over_budget,
+      message: "stopped before query {query.position}, which costs {query.cost} with {remaining} remaining",
+    }
+    :refused(reason) => Failure {
+      ending: :refused,
+      message: "query {query.position} was refused: {reason}",
+    }
+    :out_of_tries(reason) => Failure {
+      ending: :no_answer,
+      message: "query {query.position} got no answer, and can safely be sent again: {reason}",
+    }
+  }
+}
+
+// Prints the answers that earlier runs got, and then each new one as it comes.
+fn send_queue(edit sending: Sender, queue: [Query], budget: queries.Micros) {
+  print(report.header + report.rows(sending.ledger.answers, 0))
+  for query in queue[sending.ledger.answers.size..] {
+    spent_before = sending.ledger.spent
+    answer = sending.answer(query) catch e {
+      fail match e {
+        sender.Stop(stop) => explain(stop, query, sending.ledger.remaining_for(query, budget))
+        io.Error(cause) => Failure {
+          ending: :cannot_write,
+          message: "can't write the ledger: {cause}",
+        }
+      }
+    }
+
+    print(report.rows([answer], spent_before))
+  }
+}
+
+fn report_failure(failure: Failure) -> u8 {
+  io.report(failure.ending.exit_code, "paced: {failure.message}")
+}
+
+fn run(options: Options) -> u8 {
+  queue = read_queue(options.file.path())
+  var sending = start(options, queue), exit_code: u8 = 0
+  send_queue(edit sending, queue, options.budget) catch failure {
+    exit_code = report_failure(failure)
+  }
+
+  io.report(exit_code, "paced: {report.summary(sending.ledger, queue.size, options.budget)}")
+}
 
 fn main() -> u8 {
   options = cli.read<Options>("paced") catch e { return cli.report(e) }
-  file = io.read_text(options.file.path()) catch e { return io.report(2, "paced: {e}") }
-  queue = queries.parse(file) catch e {
-    return io.report(2, "paced: line {e.line_number}: {e.mistake.message}")
-  }
 
-  for query in queue { Console.print("{query.key()} {query.text}") }
-  0
+  // The sender reports each failed request itself.
+  with Http = client.new_pool(quiet: true) {
+    run(options) catch failure { report_failure(failure) }
+  }
 }
