@@ -9,10 +9,11 @@ pub type Entry = sent(Query) | ended(Ending)
 
 pub Entry is Json { is_saved = true }
 
-// `wait` is what the server asked for.
-pub data Ending { outcome: Outcome, at: Moment, wait: time.Milliseconds }
+// For `grace` after `at`, the request may still reach the server. `wait` is what the server asked
+// for.
+pub data Ending { outcome: Outcome, at: Moment, grace: time.Milliseconds, wait: time.Milliseconds }
 
-pub Ending is Json { wait as "wait_ms" }
+pub Ending is Json { grace as "grace_ms", wait as "wait_ms" }
 
 // What earlier runs did. `was_cut_off` means that the last of them stopped during a request.
 pub data History { ledger: Ledger, endings: List<Ending>, was_cut_off: Bool }

@@ -6,8 +6,7 @@ const path = "book/ledger.jsonl"
 const query = Query { position: 1, text: "count", cost: 30 }
 const sent = `{"sent":{"position":1,"text":"count","cost":30}}`
 
-const answered =
-  `{"ended":{"outcome":{"answered":"4.5"},"at":"1970-01-01T00:00:00.000Z","wait_ms":2000}}`
+const answered = `{"ended":{"outcome":{"answered":"4.5"},"at":"1970-01-01T00:00:00.000Z","grace_ms":0,"wait_ms":2000}}`
 
 fn history_of(contents: Str) -> History {
   io.make_folders("book")
@@ -21,7 +20,7 @@ fn save_all(entries: [Entry]) {
 }
 
 test "what one run saves, the next one reads" {
-  ending = Ending { outcome: :answered("4.5"), at: Moment.epoch(), wait: 2s }
+  ending = Ending { outcome: :answered("4.5"), at: Moment.epoch(), grace: 0s, wait: 2s }
   save_all([:sent(query), :ended(ending)])
 
   expect io.read_text(path) == "{sent}\n{answered}\n"

@@ -50,6 +50,10 @@ data Failure { ending: Ending, message: LogLine }
 
 fn cannot_start(message: LogLine) -> Failure { Failure { ending: :cannot_start, message } }
 
+fn cannot_write_ledger(cause: io.Error) -> Failure {
+  Failure { ending: :cannot_write, message: "can't write the ledger: {cause}" }
+}
+
 fn read_queue(path: Path) -> List<Query> {
   file = io.read_text(path) catch e { fail cannot_start("{e}") }
   queries.parse(file) catch e {
@@ -80,10 +84,11 @@ fn start(options: Options, queue: [Query]) -> Sender {
     budget: options.budget,
     max_requests: options.limit,
     window: options.window,
+    timeout: options.timeout,
     tries: options.tries,
   }
 
-  Sender.new(remote, limits, file, history)
+  Sender.new(remote, limits, file, history) catch e { fail cannot_write_ledger(e) }
 }
 
 fn print(text: Str) {
@@ -117,10 +122,7 @@ fn send_queue(edit sending: Sender, queue: [Query], budget: queries.Micros) {
     answer = sending.answer(query) catch e {
       fail match e {
         sender.Stop(stop) => explain(stop, query, sending.ledger.remaining_for(query, budget))
-        io.Error(cause) => Failure {
-          ending: :cannot_write,
-          message: "can't write the ledger: {cause}",
-        }
+        io.Error(cause) => cannot_write_ledger(cause)
       }
     }
 

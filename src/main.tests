@@ -1,18 +1,19 @@
 // These tests run the real main against a fake server, on a simulated machine.
+import tasks
 import server/scenarios {
-  CommandResult, FakeResponse, PeerRequest, Peers, peer_address, read_file, run_command, set_peer,
-  start_command, write_file,
+  Behavior, move_clock, set_peer_behavior, set_peer_deadline, wait, CommandResult, FakeResponse,
+  PeerRequest, Peers, peer_address, read_file, run_command, set_peer, start_command, write_file,
 }
 
 with scenarios
 
 // `charges` has the cost that each key was charged.
-shared type NoisyServer { charges: Map<Text, Int> = Map(), arrivals: List<Moment> = [] }
+shared type NoisyServer { charges: Map<Text, Int> = Map(), arrivals: List<MonotonicTime> = [] }
 
 NoisyServer is Peers {
   fn respond(edit self, request: PeerRequest) -> FakeResponse {
     expect request.route == ["POST", "queries"]
-    @arrivals.push(request.at)
+    @arrivals.push(Clock.monotonic())  // A simulation may move the wall clock.
     key = request.header("idempotency-key") else panic("a request has no key")
     query = request.text_at("query")
     if query == "sum nothing" {
@@ -27,6 +28,11 @@ NoisyServer is Peers {
     expect @total() <= 100  // No test has a larger budget.
     FakeResponse { body: "\{\"answer\":{query.size}.5,\"already_charged\":{was_charged}}" }
   }
+}
+
+fn NoisyServer.kept_to_limit(self) -> Bool {
+  times = @arrivals.sorted()
+  every index in 2..times.size { times[index] - times[index - 2] >= 60s }
 }
 
 fn NoisyServer.total(self) -> Int { @charges.values().sum() }
@@ -139,5 +145,90 @@ test "spending stops when nobody is reading the answers" {
     process = start_command(arguments())
     process.close_output()
     expect process.wait_for_exit(5m) == 5 and Peers.arrivals.is_empty()
+  })
+}
+
+// ## From one run to the next
+
+test "a run counts the requests of the runs before it, and waits no longer than it has to" {
+  with_queries(three_queries, () => {
+    expect run_command(arguments(budget: 60)).exit_code == 1
+    wait(20s)
+    expect run_command(arguments()).stdout == all_rows
+    expect 60s <= Peers.arrivals[2] - Peers.arrivals[0] < 61s
+  })
+}
+
+test "a run can have a lower limit than the last" {
+  with_queries(three_queries, () => {
+    expect run_command(arguments(budget: 60)).exit_code == 1
+    expect run_command(arguments().replace("--limit 2", "--limit 1")).stdout == all_rows
+    expect 60s <= Peers.arrivals[2] - Peers.arrivals[1] < 61s
+  })
+}
+
+test "a clock that's set back costs one window at most" {
+  with_queries(three_queries, () => {
+    expect run_command(arguments(budget: 60)).exit_code == 1
+    move_clock(-24h)
+    process = start_command(arguments())
+    expect process.wait_for_exit(59s) is none and process.wait_for_exit(2s) == 0
+  })
+}
+
+test "starting again doesn't shorten a wait that the server asked for" {
+  with_queries("30 count\n", () => {
+    set_peer_behavior("noise", Behavior {
+      response: :status(429),
+      headers: [("retry-after", "300")],
+    })
+
+    first = start_command(arguments())
+    wait(100s)
+    first.signal(:kill)
+    _ = first.wait_for_exit(1s)
+
+    set_peer_behavior("noise", Behavior {})
+    second = start_command(arguments())
+    expect second.wait_for_exit(199s) is none and Peers.arrivals.is_empty()
+    expect second.wait_for_exit(2s) == 0 and second.stderr().contains("waiting")
+  })
+}
+
+test "a request that a kill cut off is held against the budget, and counts toward the limit" {
+  with_queries("60 count\n", () => {
+    set_peer("noise", :slow(5s))
+    first = start_command(arguments())
+    wait(1s)
+    first.signal(:kill)
+    _ = first.wait_for_exit(1s)
+
+    set_peer("noise", :ok)
+    write_file("queries", "40 sum age\n1 sum pay\n")
+    second = run_command(arguments().replace("--limit 2", "--limit 1"))
+    expect second.exit_code == 1 and second.stdout == report.header + "1,sum age,40,7.5,40\n"
+    expect Peers.total() == 100 and Peers.arrivals[1] - Peers.arrivals[0] >= 60s
+  })
+}
+
+test "of two runs at once, one does the work and the other is turned away" {
+  with_queries(three_queries, () => {
+    runs = simulate(only: [], () => tasks.map_index(2, _ => run_command(arguments())))
+    turned_away = CommandResult { exit_code: 2, stderr: "paced: another run is using the ledger\n" }
+    expect runs.count(run => run.exit_code == 0 and run.stdout == all_rows) == 1
+    expect runs.has(turned_away) and Peers.arrivals.size == 3 and Peers.kept_to_limit()
+  })
+}
+
+test "whatever fails, each query is charged once and the limit holds" {
+  set_time_limit(120s)
+  with_queries(three_queries + "1 sum pay\n", () => {
+    set_peer_deadline("noise", 10s)
+    _ = simulate(() => run_command(arguments()))
+
+    last = run_command(arguments())
+    expect last.exit_code == 1 and last.stdout == all_rows
+    expect last.stderr.ends_with("answered 3 of 4, and spent 100 of 100 micro-units\n")
+    expect Peers.charges.size == 3 and Peers.total() == 100 and Peers.kept_to_limit()
   })
 }

@@ -48,11 +48,11 @@ pub fn Pacer.delay(self, now: MonotonicTime) -> Duration? {
   none
 }
 
-// Counts a request that has ended, and the wait that its reply asked for. The window has to have
+// Counts a request that has ended, and the pause that its reply asked for. The window has to have
 // room for it, as it does if `delay` allowed the request.
-pub fn Pacer.count(edit self, end: MonotonicTime, wait: Duration) {
+pub fn Pacer.count(edit self, end: MonotonicTime, pause_until: MonotonicTime) {
   claim @ends == old @ends + [end] and @limit == old @limit
-  claim @paused_until >= end + wait and @paused_until >= old @paused_until
+  claim @paused_until >= pause_until and @paused_until >= old @paused_until
 
   spec before = @window
   if @window.try_take(@limit, end) is :wait(_) { panic("a request was sent out of turn") }
@@ -63,6 +63,6 @@ pub fn Pacer.count(edit self, end: MonotonicTime, wait: Duration) {
     rate_limit.take_counts_once(before, @window, @limit, end, 1, now)
   }
 
-  @paused_until = max(@paused_until, max(end, end + wait))
+  @paused_until = max(@paused_until, max(end, pause_until))
   @ends = proof_only(@ends + [end])
 }

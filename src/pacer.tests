@@ -2,9 +2,9 @@ fn time_at(ms: Int) -> MonotonicTime { MonotonicTime.distant_past() + 24h + 1ms 
 
 test "a request waits until the oldest in the window is a whole window old" {
   var pacer = Pacer.new(2, 1s)
-  pacer.count(time_at(0), 0s)
+  pacer.count(time_at(0), time_at(0))
   expect pacer.delay(time_at(0)) is none
-  pacer.count(time_at(300), 0s)
+  pacer.count(time_at(300), time_at(300))
   expect pacer.delay(time_at(300)) == 700ms
   expect pacer.delay(time_at(999)) == 1ms
   expect pacer.delay(time_at(1000)) is none
@@ -12,7 +12,7 @@ test "a request waits until the oldest in the window is a whole window old" {
 
 test "a wait that the server asks for holds even if the window has room" {
   var pacer = Pacer.new(100, 1s)
-  pacer.count(time_at(0), 30s)
+  pacer.count(time_at(0), time_at(30_000))
   expect pacer.delay(time_at(10_000)) == 20s
   expect pacer.delay(time_at(30_000)) is none
 }
@@ -29,7 +29,7 @@ test "no window at the server is over the limit, whatever the delays" (trips: Li
       while pacer.delay(now) is some(delay) { now += delay }
       arrivals.push(now + 1ms * trip.there)
       now += 1ms * trip.there + 1ms * trip.back
-      pacer.count(now, 0s)
+      pacer.count(now, now)
     }
   }
 

@@ -1,7 +1,7 @@
 // Takes a query through its tries: reserve the cost, wait for a turn, write it down, send, settle.
 import backoff
 import tasks
-import ./journal { Ending, Journal }
+import ./journal { Ending, History, Journal }
 import ./ledger { Answer, Ledger }
 import ./pacer { MaxRequests, Pacer, WindowLength }
 import ./queries { Micros, Query }
@@ -13,7 +13,13 @@ const shortest_wait_to_mention = 10s
 
 pub type Tries = Int where it >= 1
 
-pub data Limits { budget: Micros, max_requests: MaxRequests, window: WindowLength, tries: Tries }
+pub data Limits {
+  budget: Micros,
+  max_requests: MaxRequests,
+  window: WindowLength,
+  timeout: Duration,
+  tries: Tries,
+}
 
 // Why a query has no answer. A Text is the last reply's reason.
 pub type Stop = over_budget | refused(Text) | out_of_tries(Text)
@@ -26,14 +32,34 @@ pub type Sender {
   limits: Limits,
 }
 
+// Carries on from where earlier runs stopped.
 pub fn Sender.new(
   take server: Server,
   limits: Limits,
   take journal: Journal,
-  take history: journal.History,
+  history: History,
 ) -> Sender {
-  pacer = Pacer.new(limits.max_requests, limits.window)
-  Sender { ledger: take history.ledger, journal, pacer, server, limits }
+  var endings = history.endings
+  if history.was_cut_off {
+    ending = Ending { outcome: :maybe_charged, at: Clock.now(), grace: limits.timeout, wait: 0s }
+    journal.save(:ended(ending))
+    endings.push(ending)
+  }
+
+  Sender { ledger: history.ledger, journal, pacer: resumed_pacer(limits, endings), server, limits }
+}
+
+// The server doesn't forget earlier runs' requests, or the wait that it last asked for.
+fn resumed_pacer(limits: Limits, endings: [Ending]) -> Pacer {
+  var pacer = Pacer.new(limits.max_requests, limits.window)
+  (wall_now, now) = (Clock.now(), Clock.monotonic())
+  for ending in endings.last_items(limits.max_requests) {
+    // A saved time is cut to a whole millisecond, and is in the future if the clock was set back.
+    ended = now - max(wall_now - ending.at - 1ms, 0s)
+    pacer.count(ended + ending.grace, ended + ending.wait)
+  }
+
+  pacer
 }
 
 // Sends the first unanswered query until it has an answer, which is in the ledger when this
@@ -106,16 +132,26 @@ fn Sender.try_once(edit self, query: Query) -> Reply {
     fail e
   }
 
+  started = Clock.monotonic()
   reply = @server.ask(query)
+  ended = Clock.monotonic()
+  grace = grace_after(reply, ended - started, @limits.timeout)
   wait = wait_after(reply, @limits.window)
-  @pacer.count(Clock.monotonic(), wait)
-  @journal.save(:ended(Ending { outcome: reply.outcome, at: Clock.now(), wait })) catch e {
+  @pacer.count(ended + grace, ended + wait)
+  @journal.save(:ended(Ending { outcome: reply.outcome, at: Clock.now(), grace, wait })) catch e {
     @ledger.settle(charge, :maybe_charged)  // That's how the next run will find it.
     fail e
   }
 
   @ledger.settle(charge, reply.outcome)
   reply
+}
+
+// After a broken connection or a gateway's error, the request may still be on its way to the
+// server. So it's given the rest of its timeout to get there.
+fn grace_after(reply: Reply, elapsed: Duration, timeout: Duration) -> Duration {
+  may_arrive_later = reply.status is :failed and reply.outcome is :maybe_charged
+  if may_arrive_later { max(timeout - elapsed, 0s).round_up(1ms) } else { 0s }
 }
 
 // A busy server that doesn't say how long to wait is given a whole window.

@@ -7,8 +7,7 @@ import web
 
 with fake_net, Http = client.new_pool(quiet: true), Fs, Disk, FileInfo, FileControl = FakeDisk.new()
 
-const timeout = 5s
-const usual = Limits { budget: 100, max_requests: 100, window: 1m, tries: 3 }
+const usual = Limits { budget: 100, max_requests: 100, window: 1m, timeout: 5s, tries: 3 }
 
 // What the server does with a request.
 type Move = answer | charge_in_silence | ask_to_wait(seconds: Int?) | break_down | refuse
@@ -29,7 +28,7 @@ fn queue_costing(costs: [Micros]) -> List<Query> {
 
 fn send_all(queue: [Query], limits: Limits) -> (Ledger, Stop?) {
   (file, history) = journal.open("book")
-  var sender = Sender.new(server.at("http://noise:80", timeout), limits, file, history)
+  var sender = Sender.new(server.at("http://noise:80", limits.timeout), limits, file, history)
   for query in queue {
     _ = sender.answer(query) catch Stop(stop) { return (sender.ledger, stop) }
   }
@@ -96,8 +95,10 @@ test "it stops at the first query that's over budget, even if a later one isn't"
 
 test "requests use the whole limit and no more, and tries count toward it" {
   run = play(queue_costing([1, 1, 1]), [:break_down], Limits { ..usual, max_requests: 2 })
-  expect run.arrivals.size == 4 and run.gap_ms(0, 1) < 1100
-  expect 60_000 <= run.gap_ms(0, 2) < 60_100 and 60_000 <= run.gap_ms(1, 3) < 60_100
+  expect run.arrivals.size == 4 and run.gap_ms(0, 1) < 5100
+
+  // The request that broke counts from the end of its timeout.
+  expect 65_000 <= run.gap_ms(0, 2) < 65_100 and 60_000 <= run.gap_ms(1, 3) < 60_100
 }
 
 test "each wait that the server asks for is kept, and uses up no try" {
@@ -110,7 +111,7 @@ test "each wait that the server asks for is kept, and uses up no try" {
 
 test "when the tries run out, the cost is held and not spent" {
   queue = queue_costing([30, 1])
-  run = play(queue, [:break_down, :break_down, :break_down])
+  run = play(queue, [:break_down, :break_down, :break_down], Limits { ..usual, timeout: 500ms })
   expect run.stop is some(:out_of_tries(_)) and run.arrivals.size == 3
   expect 1000 <= run.gap_ms(0, 1) < 1100 and 2000 <= run.gap_ms(1, 2) < 2100
   expect run.ledger.spent == 0 and run.ledger.held == [queue[0]]
