@@ -114,8 +114,7 @@ fn Ledger.confirm(edit self, query: Query, value: Str) {
 
 fn Ledger.release(edit self, query: Query) { @held.retain(other => other != query) }
 
-// Returns a query that the file has to have as it is, but doesn't. An answered query can't change
-// or move. An unanswered one can be replaced, but not given another cost under the same key.
+// Returns a query that was sent, if the file has changed in a way that would get its charge wrong.
 pub fn Ledger.first_conflict(self, queue: [Query]) -> Query? {
   claim if result is none {
     every index, answer in @answers { queue.get(index) == answer.query }
@@ -125,7 +124,12 @@ pub fn Ledger.first_conflict(self, queue: [Query]) -> Query? {
     if queue.get(index) != answer.query { return answer.query }
   }
 
-  @held.first_where(sent => {
-    queue.get(sent.position - 1) is some(now) and now.text == sent.text and now.cost != sent.cost
-  })
+  @held.first_where(sent => sent.position > @answers.size and is_repriced_or_moved(sent, queue))
+}
+
+// A query that may have been charged can be replaced or removed. But its key can't be given another
+// cost, and under another key it would be charged again.
+fn is_repriced_or_moved(sent: Query, queue: [Query]) -> Bool {
+  found = queue.first_where(query => query.position >= sent.position and query.text == sent.text)
+  found is some(query) and query != sent
 }

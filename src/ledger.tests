@@ -65,3 +65,15 @@ test "a file may grow, but what was charged can't change" {
   expect ledger.first_conflict([Query { ..first, cost: 1 }, second]) == first
   expect ledger.first_conflict([first, Query { ..second, cost: 1 }]) == second
 }
+
+test "a query that may have been charged can't be pushed down the file" {
+  var ledger = Ledger.new()
+  ledger.send(first, 100, :maybe_charged)
+  (inserted, moved) = (Query { ..second, position: 1 }, Query { ..first, position: 2 })
+  expect ledger.first_conflict([inserted, moved]) == first
+  expect ledger.first_conflict([first, moved]) is none
+
+  // Once its replacement has been answered, asking it again is a new query.
+  ledger.send(inserted, 100, :answered("4"))
+  expect ledger.first_conflict([inserted, moved]) is none
+}
