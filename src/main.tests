@@ -232,3 +232,12 @@ test "whatever fails, each query is charged once and the limit holds" {
     expect Peers.charges.size == 3 and Peers.total() == 100 and Peers.kept_to_limit()
   })
 }
+
+test "a server that can't be reached costs nothing" {
+  with_queries(three_queries, () => {
+    set_peer("noise", :down)
+    run = run_command(arguments())
+    expect run.exit_code == 4
+    expect run.stderr.ends_with("answered 0 of 3, and spent 0 of 100 micro-units\n")
+  })
+}

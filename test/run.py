@@ -1,0 +1,101 @@
+#!/usr/bin/env python3
+# Tests the built program, $PROGRAM, against a noisy-answer server on a real socket and clock.
+import contextlib
+import csv
+import http.server
+import json
+import os
+import subprocess
+import threading
+import time
+
+arrivals = []  # the time and the key of each request
+charges = {}
+moves = []  # what to do with the next requests, in place of answering them
+
+
+class NoisyServer(http.server.BaseHTTPRequestHandler):
+    protocol_version = "HTTP/1.1"
+    disable_nagle_algorithm = True
+
+    def do_POST(self):
+        key = self.headers["Idempotency-Key"]
+        arrivals.append((time.monotonic(), key))
+        question = json.loads(self.rfile.read(int(self.headers["Content-Length"])))
+        move = moves.pop(0) if moves else "answer"
+        if move == "ask to wait":
+            return self.reply(429, {}, retry_after=2)
+
+        was_charged = key in charges
+        charges[key] = question["cost"]
+        if move == "answer":
+            self.reply(200, {"answer": len(question["query"]) + 0.5, "already_charged": was_charged})
+        elif move == "hang":
+            with contextlib.suppress(ConnectionResetError):
+                self.rfile.read(1)  # This returns when the client gives up.
+        self.close_connection = move != "answer"
+
+    def reply(self, status, value, retry_after=None):
+        body = json.dumps(value).encode()
+        self.send_response(status)
+        self.send_header("Content-Length", str(len(body)))
+        if retry_after:
+            self.send_header("Retry-After", str(retry_after))
+        self.end_headers()
+        self.wfile.write(body)
+
+    def log_message(self, *_):
+        pass
+
+
+def command(name, queries, options):
+    with open(f"{name}.txt", "w") as file:
+        file.writelines(f"{cost} {text}\n" for cost, text in queries)
+    return [os.environ["PROGRAM"], f"{name}.txt", "--server", os.environ["URL"], "--ledger", name, *options.split()]
+
+
+def check_run(arguments, exit_code, answered):
+    run = subprocess.run(arguments, capture_output=True, text=True, timeout=300)
+    assert run.returncode == exit_code, run.stderr
+    expected, total = [["position", "query", "cost", "answer", "total_spent"]], 0
+    for position, (cost, text) in enumerate(answered, 1):
+        total += cost
+        expected.append([str(position), text, str(cost), f"{len(text)}.5", str(total)])
+    assert list(csv.reader(run.stdout.splitlines())) == expected, run.stdout[:1000]
+    assert len(charges) == len(answered) and sum(charges.values()) == total
+
+
+def test_bad_day():
+    queries = [(10, "count"), (20, 'sum "pay", net'), (10, "count"), (30, "sum âge"), (31, "count"), (1, "count")]
+    arguments = command("bad-day", queries, "--budget 100 --limit 2 --window 2s --timeout 2s")
+
+    # The first run is killed while the server has its second query.
+    moves.extend(["answer", "hang", "hang", "ask to wait", "answer", "hang up"])
+    with subprocess.Popen(arguments, stdout=subprocess.DEVNULL) as first:
+        deadline = time.monotonic() + 60
+        while len(charges) < 2 and time.monotonic() < deadline:
+            time.sleep(0.01)
+        first.kill()
+
+    check_run(arguments, 1, queries[:4])
+    times = [at for at, _ in arrivals]
+    assert [key.split("-")[0] for _, key in arrivals] == list("12222334"), arrivals
+    assert all(later - earlier >= 2 for earlier, later in zip(times, times[2:])), times
+    assert times[4] - times[3] >= 2, times
+
+
+def test_long_file():
+    count = 1000
+    queries = [(7, f"count where id = {n}") for n in range(count)]
+    arguments = command("long", queries, f"--budget {7 * count} --limit 100000 --window 1s --timeout 60s")
+    check_run(arguments, 0, queries)
+    check_run(arguments, 0, queries)
+    assert len(arrivals) == count
+
+
+server = http.server.ThreadingHTTPServer(("127.0.0.1", int(os.environ["PORT"])), NoisyServer)
+threading.Thread(target=server.serve_forever, daemon=True).start()
+for test in [test_bad_day, test_long_file]:
+    arrivals.clear()
+    charges.clear()
+    test()
