@@ -54,8 +54,8 @@ fn resumed_pacer(limits: Limits, endings: [Ending]) -> Pacer {
   var pacer = Pacer.new(limits.max_requests, limits.window)
   (wall_now, now) = (Clock.now(), Clock.monotonic())
   for ending in endings.last_items(limits.max_requests) {
-    // A saved time is cut to a whole millisecond, and is in the future if the clock was set back.
-    ended = now - max(wall_now - ending.at - 1ms, 0s)
+    // A saved time is in the future if the clock was set back.
+    ended = now - max(wall_now - ending.at, 0s)
     pacer.count(ended + ending.grace, ended + ending.wait)
   }
 
