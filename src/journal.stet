@@ -25,7 +25,7 @@ pub type Journal { log: io.Appender }
 
 // The entry is durable once this returns.
 pub fn Journal.save(edit self, entry: Entry) {
-  claim if succeeds { io.Appender.add returned _ }
+  claim if succeeds { @log.added == old @log.added + line_for(entry).bytes }
   claim if succeeds {
     after io.Appender.add(_, _) returned _ { io.Appender.sync returned _ }
   }

@@ -33,6 +33,11 @@ data Body { answer: Text? = none, already_charged: Bool? = none, error: Text? = 
 
 // Sends the query once.
 pub fn Server.ask(self, query: Query) -> Reply {
+  claim web.Http.send.calls.size <= 1
+  claim before web.Client.send(_, _, call) {
+    call.headers is [("idempotency-key", sent_key)] and sent_key == query.key()
+  }
+
   key = query.key()
   body = json.encode(Question { query: query.text, cost: query.cost })
   request = web.Request {
