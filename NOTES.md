@@ -5,6 +5,7 @@
 - **How does the server state its limit and budget?** It's taken that the analyst is told them, and passes them as options. Asking the server would itself be a request, sent before the limit was known.
 - **What does a query cost if no try at it is ever answered?** The server may have charged it. It isn't in the total, which is of answered queries alone, but its cost is held back from the remaining budget until a reply settles it.
 - **What if the file is edited between runs?** A query that moves gets a new key, and would be charged again. So a file is refused unless every answered query is still in its place.
+- **Can the limit always be kept?** Only if a request reaches the server within `--timeout` or never, and nobody else uses the same allowance. Time between runs is measured by this machine's clock, so setting it forward shortens a wait that's left from an earlier run.
 
 ## Rules that must always hold
 1. I'm charged once for a query, however many times it's sent: the ledger's total is the sum of the costs of the answered queries.
@@ -12,3 +13,15 @@
 3. No query is sent that costs more than what remains of my budget, counting what the server may have charged without my hearing of it.
 4. No window of the server's length holds more of my requests than its limit, and nothing is sent during a wait that it asked for.
 5. Queries go out in file order, and each one's ledger entry is on disk before the next is sent, so a crash loses no spending.
+
+## Other rules
+- A position counts queries, so blank lines and lines that begin with # can be added anywhere. Spaces around a query aren't part of its text.
+- The text is sent as it is. Whether it's a valid count or sum is for the server to say.
+- A cost may be 0. One bad line stops the run before anything is sent.
+- The run stops at the first query that's over budget or refused, even if a later one would go through.
+- A query that may have been charged can be removed or replaced, and its cost then stays held. A file that gives it another cost, or moves it down, is refused.
+- The ledger doesn't keep the budget or the limit, so each run's options apply to all that was sent before.
+- A request counts toward the limit from when it ends. If it fails and may have been charged, that's the end of its timeout, and nothing is sent until then. One that was cut off by a kill is given a whole timeout from the start of the next run.
+- Tries are at least 1 s apart, which doubles with each failure up to a minute. A 429 with no `Retry-After` is a wait of one window.
+- A wait that the server asks for has no upper limit, and nor has the number of them.
+- A torn last line in the ledger is dropped. Any other line that can't be read, or is out of order, stops the run and is left as it is.
