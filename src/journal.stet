@@ -38,6 +38,15 @@ fn line_for(entry: Entry) -> Text { "{json.encode(entry)}\n" }
 
 // Creates the folder if it's missing. Fails with `busy` if another run has it open.
 pub fn open(folder: Path) -> (Journal, History) {
+  // All that's kept of the file is durable before anything is done on the strength of it.
+  claim if succeeds {
+    result.0.log.synced_size == result.0.log.size and io.Appender.sync returned _
+  }
+
+  claim if succeeds {
+    after io.Appender.cut_to(_, _) returned _ { io.Appender.sync returned _ }
+  }
+
   io.make_folders(folder)
   var log = io.open_appender("{folder}/ledger.jsonl", wait: 0s)
   contents = log.file.read_all()

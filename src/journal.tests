@@ -19,6 +19,12 @@ fn save_all(entries: [Entry]) {
   for entry in entries { journal.save(entry) }
 }
 
+// As a run does that's killed between a write and its sync.
+fn add_without_sync(line: Str) {
+  var log = io.open_appender(path)
+  log.add(line)
+}
+
 test "what one run saves, the next one reads" {
   ending = Ending { outcome: :answered("4.5"), at: Moment.epoch(), grace: 0s, wait: 2s }
   save_all([:sent(query), :ended(ending)])
@@ -53,6 +59,15 @@ test "any other damage is refused, and left as it is" {
   )
   expect history_of(contents) fails Damaged { line_number }
   expect io.read_text(path) == contents
+}
+
+test "what a run has read survives a power cut, even if the last run never synced it" {
+  save_all([:sent(query)])
+  add_without_sync("{answered}\n")
+  expect open("book").1.ledger.spent == 30
+
+  Disk.restart(0)  // All that isn't synced is lost.
+  expect open("book").1.ledger.spent == 30
 }
 
 test "a ledger that's open can't be opened again" {
