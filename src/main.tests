@@ -150,6 +150,13 @@ test "spending stops when nobody is reading the answers" {
 
 // ## From one run to the next
 
+fn kill_after(time: Duration, command: Str) {
+  process = start_command(command)
+  wait(time)
+  process.signal(:kill)
+  _ = process.wait_for_exit(1s)
+}
+
 test "a run counts the requests of the runs before it, and waits no longer than it has to" {
   with_queries(three_queries, () => {
     expect run_command(arguments(budget: 60)).exit_code == 1
@@ -183,10 +190,7 @@ test "starting again doesn't shorten a wait that the server asked for" {
       headers: [("retry-after", "300")],
     })
 
-    first = start_command(arguments())
-    wait(100s)
-    first.signal(:kill)
-    _ = first.wait_for_exit(1s)
+    kill_after(100s, arguments())
 
     set_peer_behavior("noise", Behavior {})
     second = start_command(arguments())
@@ -198,16 +202,37 @@ test "starting again doesn't shorten a wait that the server asked for" {
 test "a request that a kill cut off is held against the budget, and counts toward the limit" {
   with_queries("60 count\n", () => {
     set_peer("noise", :slow(5s))
-    first = start_command(arguments())
-    wait(1s)
-    first.signal(:kill)
-    _ = first.wait_for_exit(1s)
+    kill_after(1s, arguments())
 
     set_peer("noise", :ok)
     write_file("queries", "40 sum age\n1 sum pay\n")
     second = run_command(arguments().replace("--limit 2", "--limit 1"))
     expect second.exit_code == 1 and second.stdout == report.header + "1,sum age,40,7.5,40\n"
     expect Peers.total() == 100 and Peers.arrivals[1] - Peers.arrivals[0] >= 60s
+  })
+}
+
+test "a request that reaches the server after its run has ended isn't crowded by the next run" {
+  with_queries("30 count\n", () => {
+    one_at_a_time = arguments(more: "--tries 1").replace("--limit 2", "--limit 1")
+    set_peer("noise", :late(9s))
+    expect run_command(one_at_a_time).exit_code == 4 and Peers.arrivals.is_empty()
+
+    set_peer("noise", :ok)
+    expect run_command(one_at_a_time).exit_code == 0
+    expect 60s <= Peers.arrivals[1] - Peers.arrivals[0] < 62s
+  })
+}
+
+test "a request that a kill cut off is given a whole timeout, however often the run restarts" {
+  with_queries("30 count\n", () => {
+    one_at_a_time = arguments().replace("--limit 2", "--limit 1")
+    set_peer("noise", :slow(9s))
+    for _ in 0..each(1, 2) { kill_after(1s, one_at_a_time) }
+
+    set_peer("noise", :ok)
+    expect run_command(one_at_a_time).exit_code == 0
+    expect Peers.arrivals.size == 2 and 60s <= Peers.arrivals[1] - Peers.arrivals[0] < 63s
   })
 }
 
