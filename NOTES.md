@@ -21,7 +21,7 @@
 - The run stops at the first query that's over budget or refused, even if a later one would go through.
 - A query that may have been charged can be removed or replaced, and its cost then stays held. A file that gives it another cost, or moves it down, is refused.
 - The ledger doesn't keep the budget or the limit, so each run's options apply to all that was sent before.
-- A request counts toward the limit from when it ends. If it fails and may have been charged, that's the end of its timeout, and nothing is sent until then. One that was cut off by a kill is given a whole timeout from the start of the next run.
+- A request counts toward the limit from when it ends. If it has no answer and may have been charged, as after any 5xx, that's the end of its timeout, and nothing is sent until then, even if the server asked for a shorter wait. One that was cut off by a kill is given a whole timeout from the start of the next run.
 - Tries are at least 1 s apart, which doubles with each failure up to a minute. A 429 with no `Retry-After` is a wait of one window.
 - A wait that the server asks for has no upper limit, and nor has the number of them.
 - A torn last line in the ledger is dropped. Any other line that can't be read, or is out of order, stops the run and is left as it is.

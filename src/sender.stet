@@ -150,8 +150,7 @@ fn Sender.try_once(edit self, query: Query) -> Reply {
 // After a broken connection or a gateway's error, the request may still be on its way to the
 // server. So it's given the rest of its timeout to get there.
 fn grace_after(reply: Reply, elapsed: Duration, timeout: Duration) -> Duration {
-  may_arrive_later = reply.status is :failed and reply.outcome is :maybe_charged
-  if may_arrive_later { max(timeout - elapsed, 0s).round_up(1ms) } else { 0s }
+  if reply.outcome is :maybe_charged { max(timeout - elapsed, 0s).round_up(1ms) } else { 0s }
 }
 
 // A busy server that doesn't say how long to wait is given a whole window.

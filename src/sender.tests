@@ -10,7 +10,15 @@ with fake_net, Http = client.new_pool(quiet: true), Fs, Disk, FileInfo, FileCont
 const usual = Limits { budget: 100, max_requests: 100, window: 1m, timeout: 5s, tries: 3 }
 
 // What the server does with a request.
-type Move = answer | charge_in_silence | ask_to_wait(seconds: Int?) | break_down | refuse
+type Move =
+  | answer
+  | charge_in_silence
+  | ask_to_wait(seconds: Int?)
+  | break_down
+  | refuse
+  | pass_on_late(status: Int)  // A gateway asks for a second's wait, but still passes it on.
+
+const late_ms = 4900  // This is just within the usual timeout.
 
 data Arrival { at_ms: Int, key: Text }
 
@@ -36,17 +44,18 @@ fn send_all(queue: [Query], limits: Limits) -> (Ledger, Stop?) {
   (sender.ledger, none)
 }
 
+fn wait_steps(status: Int, seconds: Int) -> List<test_peers.Step> {
+  head = "HTTP/1.1 {status} Busy\r\nretry-after: {seconds}\r\ncontent-length: 0\r\n\r\n"
+  [test_peers.send(20, head)]
+}
+
 fn steps_for(move: Move, was_charged: Bool) -> List<test_peers.Step> {
   charge = `"already_charged":` + "{was_charged}"
   match move {
     :answer => test_peers.response_steps(20, 200, "\{\"answer\":7,{charge}}")
     :charge_in_silence => []
-    :ask_to_wait(some(seconds)) => [
-      test_peers.send(
-        20,
-        "HTTP/1.1 429 Busy\r\nretry-after: {seconds}\r\ncontent-length: 0\r\n\r\n",
-      ),
-    ]
+    :ask_to_wait(some(seconds)) => wait_steps(429, seconds)
+    :pass_on_late(status) => wait_steps(status, 1)
     :ask_to_wait(none) => test_peers.response_steps(20, 429, "")
     :break_down => test_peers.response_steps(20, 500, "")
     :refuse => test_peers.response_steps(20, 400, "\{\"error\":\"no such column\",{charge}}")
@@ -66,10 +75,11 @@ fn play(queue: [Query], moves: [Move], limits: Limits = usual) -> Run {
         else panic("a request has no key")
       key = header.trim_prefix("idempotency-key: ")
       move = moves.get(arrivals.size) else :answer
-      arrivals.push(Arrival { at_ms: event.at_ms, key })
+      delay_ms = if move is :pass_on_late(_) { late_ms } else { 0 }
+      arrivals.push(Arrival { at_ms: event.at_ms + delay_ms, key })
 
       steps = steps_for(move, charged.has(key))
-      if move is :answer | :charge_in_silence { charged.add(key) }
+      if move is :answer | :charge_in_silence | :pass_on_late(_) { charged.add(key) }
       steps
     },
     () => send_all(queue, limits) catch e { panic("{e}") },
@@ -99,6 +109,12 @@ test "requests use the whole limit and no more, and tries count toward it" {
 
   // The request that broke counts from the end of its timeout.
   expect 65_000 <= run.gap_ms(0, 2) < 65_100 and 60_000 <= run.gap_ms(1, 3) < 60_100
+}
+
+test "a request that a gateway passes on late doesn't crowd the next, whatever its status" {
+  move = Move.pass_on_late(each(500, 502, 503, 504))
+  run = play(queue_costing([1]), [move], Limits { ..usual, max_requests: 1 })
+  expect run.stop is none and 60_000 <= run.gap_ms(0, 1) < 60_200
 }
 
 test "each wait that the server asks for is kept, and uses up no try" {
@@ -143,8 +159,15 @@ type Seconds = Int where 0 <= it <= 200
 
 test "the rules hold whatever the server does" (costs: List<Cost>, drawn: List<(u8, Seconds)>) {
   moves = drawn.map(((choice, seconds)) => {
-    all: List<Move> = [:answer, :charge_in_silence, :ask_to_wait(seconds), :break_down, :refuse]
-    all[choice % 5]
+    all: List<Move> = [
+      :answer,
+      :charge_in_silence,
+      :ask_to_wait(seconds),
+      :break_down,
+      :refuse,
+      :pass_on_late(503),
+    ]
+    all[Int(choice) % all.size]
   })
 
   queue = queue_costing(costs.map(cost => Micros(cost)))
