@@ -11,10 +11,10 @@ pub type WindowLength = Duration where 0s < it <= 8784h
 
 // `ends` has the time at which each request ended.
 pub type Pacer {
-  limit: WindowLimit,
+  pub readonly limit: WindowLimit,
   window: rate_limit.Window,
-  paused_until: MonotonicTime,
-  ends: ProofOnly<List<MonotonicTime>>,
+  pub readonly paused_until: MonotonicTime,
+  pub readonly ends: ProofOnly<List<MonotonicTime>>,
 }
   claim @window.is_well_formed(@limit) and @window.last_seen_micros() <= micros_of(@paused_until)
   claim every now: Int {
@@ -52,7 +52,7 @@ pub fn Pacer.delay(self, now: MonotonicTime) -> Duration? {
 // room for it, as it does if `delay` allowed the request.
 pub fn Pacer.count(edit self, end: MonotonicTime, pause_until: MonotonicTime) {
   claim @ends == old @ends + [end] and @limit == old @limit
-  claim @paused_until >= pause_until and @paused_until >= old @paused_until
+  claim @paused_until == max(old @paused_until, max(end, pause_until))
 
   spec before = @window
   if @window.try_take(@limit, end) is :wait(_) { panic("a request was sent out of turn") }
@@ -65,4 +65,43 @@ pub fn Pacer.count(edit self, end: MonotonicTime, pause_until: MonotonicTime) {
 
   @paused_until = max(@paused_until, max(end, pause_until))
   @ends = proof_only(@ends + [end])
+}
+
+// How many of these arrivals the server sees in its window that opens at `from`.
+spec fn seen_in_window(arrivals: [MonotonicTime], from: Int, length: Duration) -> Int {
+  arrivals.count(arrival => from <= micros_of(arrival) < from + length.micros())
+}
+
+// The limit as the server sees it. Say that each counted request arrived by its end, however early.
+// Then one that's allowed at `now` takes no window over the limit, however late it arrives.
+pub proof fn an_allowed_request_crowds_no_window(
+  pacer: Pacer,
+  now: MonotonicTime,
+  earlier: [MonotonicTime],
+  arrival: MonotonicTime,
+  from: Int,
+) {
+  require earlier.size == pacer.ends.size
+  require every index, time in earlier { time <= pacer.ends[index] }
+  require now <= arrival and seen_in_window(earlier, from, pacer.limit.per) <= pacer.limit.n
+  claim if pacer.delay(now) returns none {
+    seen_in_window(earlier + [arrival], from, pacer.limit.per) <= pacer.limit.n
+  }
+
+  if micros_of(now) < from + pacer.limit.per.micros() {
+    arrivals_in_window_ended_recently(earlier, pacer.ends, from, pacer.limit.per, micros_of(now))
+  }
+}
+
+proof fn arrivals_in_window_ended_recently(
+  arrivals: [MonotonicTime],
+  ends: [MonotonicTime],
+  from: Int,
+  length: Duration,
+  now: Int,
+) {
+  require arrivals.size == ends.size and now < from + length.micros()
+  require every index, time in arrivals { time <= ends[index] }
+  claim seen_in_window(arrivals, from, length)
+    <= ends.count(end => now - micros_of(end) < length.micros())
 }
