@@ -31,6 +31,7 @@ pub type Sender {
   server: Server,
   limits: Limits,
 }
+  claim @pacer.limit.n == @limits.max_requests and @pacer.limit.per == @limits.window
 
 // Carries on from where earlier runs stopped.
 pub fn Sender.new(
@@ -91,6 +92,19 @@ pub fn Sender.answer(edit self, query: Query) -> Answer {
   }
 }
 
+// The latest request counts from `time` or later, and nothing is sent until then.
+spec fn is_counted_until(pacer: Pacer, time: MonotonicTime) -> Bool {
+  pacer.ends.last() is some(end) and time <= end <= pacer.paused_until
+}
+
+spec fn requested_wait(reply: Reply, window: Duration) -> Duration {
+  match (reply.wait, reply.status) {
+    (some(wait), _) => wait
+    (none, :busy) => window
+    (none, _) => 0s
+  }
+}
+
 fn Sender.try_once(edit self, query: Query) -> Reply {
   // At most one request is sent, and only if the budget covers it on top of all that may have been
   // charged, the pacer allows it, and it's on disk.
@@ -102,15 +116,48 @@ fn Sender.try_once(edit self, query: Query) -> Reply {
       and (old @ledger).exposure() + extra <= (old @limits).budget
   }
 
-  claim before Server.ask(_, _) { last Pacer.delay returned none }
+  claim before Server.ask(_, _) {
+    last Pacer.delay(asked, now) returned none
+      and identical(asked, old @pacer)
+      and Clock.monotonic returned now
+  }
+
   claim before Server.ask(_, sent) { Journal.save(entry: :sent(sent)) returned _ }
 
-  // The pacer is told of every request, and its outcome is on disk before this returns.
-  claim after Server.ask(_, _) returned _ { Pacer.count called }
+  // The pacer counts each request once, and forgets nothing.
+  claim @pacer.ends.size == old @pacer.ends.size + Server.ask.calls.size
+  claim @pacer.ends[..old @pacer.ends.size] == old @pacer.ends
+  claim @pacer.paused_until >= old @pacer.paused_until
+
+  // A request is counted from no sooner than its reply, and so is the wait that it asks for.
+  claim after Server.ask(_, _) returned reply {
+    any Clock.monotonic() returned ended {
+      is_counted_until(@pacer, ended)
+        and @pacer.paused_until >= ended + requested_wait(reply, @limits.window)
+    }
+  }
+
+  // One that may still be on its way is counted from the end of its timeout.
+  claim after Journal.save(_, entry) returned _ {
+    if entry is :sent(_) {
+      any Server.ask(_, _) returned reply {
+        reply.outcome is not :maybe_charged
+          or any Clock.monotonic() returned started {
+            is_counted_until(@pacer, started + @limits.timeout)
+          }
+      }
+    }
+  }
+
+  // Before this returns, the outcome is on disk, with the grace and the wait that the pacer got.
   claim if succeeds {
     after Server.ask(_, _) returned reply {
       any Journal.save(_, entry) returned _ {
-        entry is :ended(ending) and ending.outcome == reply.outcome
+        entry is :ended(ending)
+          and ending.outcome == reply.outcome
+          and ending.wait == requested_wait(reply, @limits.window)
+          and Clock.now returned ending.at
+          and any Clock.monotonic() returned ended { @pacer.ends.last() == ended + ending.grace }
       }
     }
   }
