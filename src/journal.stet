@@ -2,7 +2,7 @@
 import io
 import json { Json }
 import time
-import ./ledger { Ledger, Outcome }
+import ./ledger { Answer, Ledger, Outcome }
 import ./queries { Query }
 
 pub type Entry = sent(Query) | ended(Ending)
@@ -88,8 +88,15 @@ fn read_entries(contents: [u8]) -> List<Entry> {
 
 // Puts each request through the ledger again, as the run that sent it did.
 pub fn replay(entries: [Entry]) -> History {
+  claim if succeeds { result.is_of(entries) }
+
   var accounts = Ledger.new(), endings = List<Ending>()
   for index in 0..entries.size by 2 {
+    spec done = entries[..index]
+
+    invariant shows(done, accounts) and endings == endings_in(done)
+    invariant (done.last() is some(:sent(_))) == (done.size % 2 == 1)
+
     :sent(query) = entries[index] else fail Damaged { line_number: index + 1 }
     outcome: Outcome = match entries.get(index + 1) {
       some(:ended(ending)) => {
@@ -109,4 +116,65 @@ pub fn replay(entries: [Entry]) -> History {
   }
 
   History { ledger: accounts, endings, was_cut_off: entries.size % 2 == 1 }
+}
+
+// ## What the entries show, in terms that owe nothing to the ledger's own methods
+
+// Each request whose ending has an answer, in order.
+pub spec fn answers_in(entries: [Entry]) -> [Answer] {
+  last = entries.last() else return []
+  earlier = entries[..entries.size - 1]
+  if earlier.last() is some(:sent(query))
+      and last is :ended(ending)
+      and ending.outcome is :answered(value) {
+    answers_in(earlier) + [Answer { query, value }]
+  } else {
+    answers_in(earlier)
+  }
+}
+
+// Whether the server may have charged for the query without answering it.
+pub spec fn is_in_doubt(entries: [Entry], query: Query) -> Bool {
+  last = entries.last() else return false
+  earlier = entries[..entries.size - 1]
+  if earlier.last() is some(:sent(sent)) and sent == query and last is :ended(ending) {
+    match ending.outcome {
+      :answered(_) | :never_charged => false
+      :had_no_effect => is_in_doubt(entries[..entries.size - 2], query)
+      :maybe_charged => true
+    }
+  } else {
+    last == :sent(query) or is_in_doubt(earlier, query)
+  }
+}
+
+pub spec fn endings_in(entries: [Entry]) -> [Ending] {
+  last = entries.last() else return []
+  earlier = endings_in(entries[..entries.size - 1])
+  if last is :ended(ending) { earlier + [ending] } else { earlier }
+}
+
+// The ledger has just the answers and the holds that the entries show.
+pub spec fn shows(entries: [Entry], accounts: Ledger) -> Bool {
+  accounts.answers == answers_in(entries)
+    and every query: Query { accounts.held.has(query) == is_in_doubt(entries, query) }
+}
+
+pub spec fn History.is_of(self, entries: [Entry]) -> Bool {
+  shows(entries, @ledger)
+    and @endings == endings_in(entries)
+    and @was_cut_off == (entries.last() is some(:sent(_)))
+}
+
+// No spending is forgotten. Once a request may have been charged, its query is answered or in doubt
+// for good, unless the server says later that it has no charge.
+pub proof fn a_charge_is_never_forgotten(entries: [Entry], index: Int, query: Query) {
+  require index >= 0 and entries.get(index) == :sent(query)
+  require entries.get(index + 1) is not some(:ended(Ending { outcome: :had_no_effect, .. }))
+  require every later in index + 1..entries.size {
+    entries[later - 1] != :sent(query)
+      or entries[later] is not :ended(Ending { outcome: :never_charged, .. })
+  }
+
+  claim is_in_doubt(entries, query) or answers_in(entries).any(answer => answer.query == query)
 }

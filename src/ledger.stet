@@ -17,6 +17,9 @@ pub type Ledger {
   // They're in file order, so none is counted twice.
   claim every index, answer in @answers { answer.query.position == index + 1 }
 
+  // However often a query is sent, its cost is held once.
+  claim every query in @held { @held.count(other => other == query) == 1 }
+
 // The cost of a request that's on its way. Only `Ledger.settle` can finish it, so no path can
 // forget to say what became of the request.
 pub unique type Charge { pub readonly query: Query, pub readonly was_held: Bool } must finish
