@@ -20,11 +20,13 @@ pub data History { ledger: Ledger, endings: List<Ending>, was_cut_off: Bool }
 
 pub data Damaged { line_number: Int }
 
-// Other runs are kept out for as long as this is open.
-pub type Journal { log: io.Appender }
+// Other runs are kept out for as long as this is open. `entries` has those that were read from the
+// file, and those that have been saved since.
+pub type Journal { log: io.Appender, pub readonly entries: ProofOnly<List<Entry>> }
 
 // The entry is durable once this returns.
 pub fn Journal.save(edit self, entry: Entry) {
+  claim @entries == if succeeds { old @entries + [entry] } else { old @entries }
   claim if succeeds { @log.added == old @log.added + line_for(entry).bytes }
   claim if succeeds {
     after io.Appender.add(_, _) returned _ { io.Appender.sync returned _ }
@@ -32,12 +34,22 @@ pub fn Journal.save(edit self, entry: Entry) {
 
   @log.add(line_for(entry))
   @log.sync()
+  @entries = proof_only(@entries + [entry])
 }
 
 fn line_for(entry: Entry) -> Text { "{json.encode(entry)}\n" }
 
 // Creates the folder if it's missing. Fails with `busy` if another run has it open.
 pub fn open(folder: Path) -> (Journal, History) {
+  // The history is that of every entry in the file, and only a torn end is cut off.
+  claim if succeeds { result.1.is_of(result.0.entries) }
+  claim if succeeds {
+    any io.File.read_all(_, _) returned contents {
+      result.0.log.size == without_torn_end(contents).size
+        and read_entries(without_torn_end(contents)) == result.0.entries
+    }
+  }
+
   // All that's kept of the file is durable before anything is done on the strength of it.
   claim if succeeds {
     result.0.log.synced_size == result.0.log.size and io.Appender.sync returned _
@@ -51,16 +63,21 @@ pub fn open(folder: Path) -> (Journal, History) {
   var log = io.open_appender("{folder}/ledger.jsonl", wait: 0s)
   contents = log.file.read_all()
   whole = without_torn_end(contents)
-  history = replay(read_entries(whole))
+  entries = read_entries(whole)
+  history = replay(entries)
 
   log.cut_to(whole.size)
   log.sync()  // The last run may have been killed between a write and its sync.
-  (Journal { log }, history)
+  (Journal { log, entries: proof_only(entries) }, history)
 }
 
 // Each line is synced before the next is written, so a crash can tear only the last. Nothing was
 // sent or printed on the strength of that line, so it's safe to drop.
 fn without_torn_end(contents: [u8]) -> [u8] {
+  // What's left is whole lines, and no more than one is lost.
+  claim contents.starts_with(result) and (result.is_empty() or result.last() == '\n')
+  claim every at in result.size..contents.size - 1 { contents[at] != '\n' }
+
   lines = contents.strip_suffix("\n") else contents
   last_start = if lines.find_last('\n') is some(at) { at + 1 } else { 0 }
   last = contents[last_start..]

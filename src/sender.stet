@@ -33,6 +33,9 @@ pub type Sender {
 }
   claim @pacer.limit.n == @limits.max_requests and @pacer.limit.per == @limits.window
 
+  // The budget is checked against just what the saved entries show, in this run as in the next.
+  claim journal.shows(@journal.entries, @ledger)
+
 // Carries on from where earlier runs stopped.
 pub fn Sender.new(
   take server: Server,
@@ -40,6 +43,8 @@ pub fn Sender.new(
   take journal: Journal,
   history: History,
 ) -> Sender {
+  proved require history.is_of(journal.entries)
+
   var endings = history.endings
   if history.was_cut_off {
     ending = Ending { outcome: :maybe_charged, at: Clock.now(), grace: limits.timeout, wait: 0s }
