@@ -1,7 +1,7 @@
 // Takes a query through its tries: reserve the cost, wait for a turn, write it down, send, settle.
 import backoff
 import tasks
-import ./journal { Ending, History, Journal }
+import ./journal { Ending, History, Journal, endings_in, shows }
 import ./ledger { Answer, Ledger }
 import ./pacer { MaxRequests, Pacer, WindowLength }
 import ./queries { Micros, Query }
@@ -34,7 +34,7 @@ pub type Sender {
   claim @pacer.limit.n == @limits.max_requests and @pacer.limit.per == @limits.window
 
   // The budget is checked against just what the saved entries show, in this run as in the next.
-  claim journal.shows(@journal.entries, @ledger)
+  claim shows(@journal.entries, @ledger)
 
 // Carries on from where earlier runs stopped.
 pub fn Sender.new(
@@ -44,6 +44,28 @@ pub fn Sender.new(
   history: History,
 ) -> Sender {
   proved require history.is_of(journal.entries)
+  claim if succeeds { result.limits == limits }
+
+  // A request that was cut off is saved as one that may be charged, and has a whole timeout left.
+  spec found = old journal.entries
+  claim if succeeds {
+    if found.last() is some(:sent(_)) {
+      any Clock.now() returned at {
+        ending = Ending { outcome: :maybe_charged, at, grace: limits.timeout, wait: 0s }
+        result.journal.entries == found + [:ended(ending)]
+      }
+    } else {
+      result.journal.entries == found
+    }
+  }
+
+  claim if succeeds {
+    any Clock.now() returned wall_now {
+      any Clock.monotonic() returned now {
+        carries_over(result.pacer, endings_in(result.journal.entries), wall_now, now)
+      }
+    }
+  }
 
   var endings = history.endings
   if history.was_cut_off {
@@ -52,14 +74,36 @@ pub fn Sender.new(
     endings.push(ending)
   }
 
-  Sender { ledger: history.ledger, journal, pacer: resumed_pacer(limits, endings), server, limits }
+  pacer = resumed_pacer(limits, endings, Clock.now(), Clock.monotonic())
+  Sender { ledger: history.ledger, journal, pacer, server, limits }
+}
+
+// The pacer counts the latest requests, as many as a window can hold, and keeps to their waits.
+// `wall_now` and `now` are one time on the two clocks.
+spec fn carries_over(
+  pacer: Pacer,
+  endings: [Ending],
+  wall_now: Moment,
+  now: MonotonicTime,
+) -> Bool {
+  latest = endings[max(endings.size - pacer.limit.n, 0)..]
+  pacer.ends.size == latest.size and every index, ending in latest {
+    ended = now + (min(ending.at, wall_now) - wall_now)
+    ended + ending.grace <= pacer.ends[index] <= pacer.paused_until
+      and ended + ending.wait <= pacer.paused_until
+  }
 }
 
 // The server doesn't forget earlier runs' requests, or the wait that it last asked for.
-fn resumed_pacer(limits: Limits, endings: [Ending]) -> Pacer {
+fn resumed_pacer(limits: Limits, endings: [Ending], wall_now: Moment, now: MonotonicTime) -> Pacer {
+  claim result.limit.n == limits.max_requests and result.limit.per == limits.window
+  claim carries_over(result, endings, wall_now, now)
+
   var pacer = Pacer.new(limits.max_requests, limits.window)
-  (wall_now, now) = (Clock.now(), Clock.monotonic())
-  for ending in endings.last_items(limits.max_requests) {
+  latest = endings.last_items(limits.max_requests)
+  for index, ending in latest {
+    invariant carries_over(pacer, latest[..index], wall_now, now)
+
     // A saved time is in the future if the clock was set back.
     ended = now - max(wall_now - ending.at, 0s)
     pacer.count(ended + ending.grace, ended + ending.wait)
