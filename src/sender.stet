@@ -32,6 +32,7 @@ pub type Sender {
   limits: Limits,
 }
   claim @pacer.limit.n == @limits.max_requests and @pacer.limit.per == @limits.window
+  claim @server.timeout() == @limits.timeout
 
   // The budget is checked against just what the saved entries show, in this run as in the next.
   claim shows(@journal.entries, @ledger)
@@ -43,7 +44,7 @@ pub fn Sender.new(
   take journal: Journal,
   history: History,
 ) -> Sender {
-  proved require history.is_of(journal.entries)
+  proved require history.is_of(journal.entries), server.timeout() == limits.timeout
   claim if succeeds { result.limits == limits }
 
   // A request that was cut off is saved as one that may be charged, and has a whole timeout left.

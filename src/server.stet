@@ -9,8 +9,12 @@ pub type Server { api: web.Client }
 
 // The client has no `retry`, since every try has to go through the ledger and the pacer.
 pub fn at(url: Url, timeout: Duration) -> Server {
+  claim if succeeds { result.timeout() == timeout }
+
   Server { api: web.Client { site: web.site(url), timeout } }
 }
+
+pub spec fn Server.timeout(self) -> Duration? { @api.timeout }
 
 pub type Status =
   | answered
@@ -31,11 +35,40 @@ data Question is Json { query: Text, cost: Micros }
 
 data Body { answer: Text? = none, already_charged: Bool? = none, error: Text? = none }
 
+spec fn is_turned_down(response: web.Response) -> Bool {
+  400 <= response.status < 500 and response.status is not 408 | 409
+}
+
 // Sends the query once.
 pub fn Server.ask(self, query: Query) -> Reply {
   claim web.Http.send.calls.size <= 1
   claim before web.Client.send(_, _, call) {
     call.headers is [("idempotency-key", sent_key)] and sent_key == query.key()
+  }
+
+  claim before web.Client.send(_, _, call) {
+    call.body is :json(sent_body)
+      and json.spells(sent_body, Question { query: query.text, cost: query.cost })
+  }
+
+  // Nothing below this function may repeat the request, or give it longer than the timeout.
+  claim before web.Client.send(api, _, call) {
+    call.effect is :once
+      and call.max_redirects == 0
+      and call.timeout is none
+      and api.timeout == @timeout()
+  }
+
+  // A request is only taken to have charged nothing if it never left, or the server turned it down.
+  claim any web.Client.send(_, _, _) returned sent {
+    match result.outcome {
+      :answered(_) => sent is :response(response) and response.status == 200
+      :never_charged =>
+        sent is :response(response) and is_turned_down(response) and response.status != 429
+      :had_no_effect => sent is :not_sent(_) | :invalid(_)
+        or (sent is :response(response) and is_turned_down(response))
+      :maybe_charged => true
+    }
   }
 
   key = query.key()
