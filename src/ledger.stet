@@ -117,10 +117,33 @@ fn Ledger.confirm(edit self, query: Query, value: Str) {
 
 fn Ledger.release(edit self, query: Query) { @held.retain(other => other != query) }
 
+// The query is in its place at its cost, or else its text is neither there nor further down.
+spec fn is_kept_or_dropped(sent: Query, queue: [Query]) -> Bool {
+  queue.get(sent.position - 1) == sent
+    or every index in sent.position - 1..queue.size { queue[index].text != sent.text }
+}
+
 // Returns a query that was sent, if the file has changed in a way that would get its charge wrong.
 pub fn Ledger.first_conflict(self, queue: [Query]) -> Query? {
+  proved require every index, query in queue { query.position == index + 1 }
+
   claim if result is none {
     every index, answer in @answers { queue.get(index) == answer.query }
+  }
+
+  claim if result is none {
+    every sent in @held {
+      sent.position <= @answers.size or is_kept_or_dropped(sent, queue)
+    }
+  }
+
+  // No other file is refused.
+  claim if result is some(sent) {
+    if sent.position <= @answers.size {
+      @answers[sent.position - 1].query == sent and queue.get(sent.position - 1) != sent
+    } else {
+      @held.has(sent) and not is_kept_or_dropped(sent, queue)
+    }
   }
 
   for index, answer in @answers {

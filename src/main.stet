@@ -62,6 +62,8 @@ fn read_queue(path: Path) -> List<Query> {
 }
 
 fn start(options: Options, queue: [Query]) -> Sender {
+  proved require every index, query in queue { query.position == index + 1 }
+
   url = settings.parse_url(options.server.setting())
     else fail cannot_start("--server has to be an http or https URL")
   remote = server.at(url, options.timeout) catch e { fail cannot_start("--server: {e}") }
