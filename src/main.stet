@@ -118,17 +118,16 @@ fn explain(stop: sender.Stop, query: Query, remaining: Int) -> Failure {
 
 // Prints the answers that earlier runs got, and then each new one as it comes.
 fn send_queue(edit sending: Sender, queue: [Query], budget: queries.Micros) {
-  print(report.header + report.rows(sending.ledger.answers, 0))
+  print(report.header + report.rows(sending.ledger, 0))
   for query in queue[sending.ledger.answers.size..] {
-    spent_before = sending.ledger.spent
-    answer = sending.answer(query) catch e {
+    sending.answer(query) catch e {
       fail match e {
         sender.Stop(stop) => explain(stop, query, sending.ledger.remaining_for(query, budget))
         io.Error(cause) => cannot_write_ledger(cause)
       }
     }
 
-    print(report.rows([answer], spent_before))
+    print(report.rows(sending.ledger, query.position - 1))
   }
 }
 

@@ -1,16 +1,36 @@
 // What the analyst reads: the answers as CSV, and a summary of the spending.
 import csv
-import ./ledger { Answer, Ledger }
+import ./ledger { Ledger }
 import ./queries { Micros }
 
 pub const header = "position,query,cost,answer,total_spent\n"
 
-// Each row's total includes its own cost, and what was spent before these answers.
-pub fn rows(answers: [Answer], spent_before: Micros) -> Text {
+// A row for each answer but the first `skipped`, with the total that was spent by the end of it.
+pub fn rows(accounts: Ledger, skipped: Size) -> Text {
+  require skipped <= accounts.answers.size
+
+  // Each answer gets one row, in order, and the last row's total is the ledger's.
+  claim csv.Writer.write_row.calls.size == accounts.answers.size - skipped
+  claim before csv.Writer.write_row(_, cells) {
+    count = skipped + csv.Writer.write_row.calls.size + 1
+    answer = accounts.answers[count - 1]
+    any total: Int {
+      total == accounts.answers[..count].sum(earlier => earlier.query.cost)
+        and (count < accounts.answers.size or total == accounts.spent)
+        and cells == ["{count}", answer.query.text, "{answer.query.cost}", answer.value, "{total}"]
+    }
+  }
+
+  answers = accounts.answers[skipped..]
+  var total = accounts.spent - answers.sum(answer => answer.query.cost)
+
   // No cell needs guarding against a formula: a query is the analyst's own, and the rest are
   // numbers.
-  var writer = csv.Writer.for_programs(',', line_ending: :lf), total = spent_before
-  for answer in answers {
+  var writer = csv.Writer.for_programs(',', line_ending: :lf)
+  for index, answer in answers {
+    invariant csv.Writer.write_row.calls.size == index
+    invariant total == accounts.answers[..skipped + index].sum(earlier => earlier.query.cost)
+
     query = answer.query
     total += query.cost
     writer.write_row(["{query.position}", query.text, "{query.cost}", answer.value, "{total}"])
@@ -26,9 +46,16 @@ pub fn summary(accounts: Ledger, query_count: Int, budget: Micros) -> LogLine {
 }
 
 test "a row has the answer beside its query, and the total so far" {
-  answers = [
-    Answer { query: queries.Query { position: 2, text: `sum "a", b`, cost: 5 }, value: "-3.50" },
-    Answer { query: queries.Query { position: 3, text: "count", cost: 7 }, value: "1e3" },
-  ]
-  expect rows(answers, 10) == `2,"sum ""a"", b",5,-3.50,15` + "\n3,count,7,1e3,22\n"
+  var accounts = Ledger.new()
+  for index, (text, cost, value) in [
+    ("count", 10, "8"),
+    (`sum "a", b`, 5, "-3.50"),
+    ("count", 7, "1e3"),
+  ] {
+    charge = accounts.reserve(queries.Query { position: index + 1, text, cost }, 100)
+    accounts.settle(charge, :answered(value))
+  }
+
+  expect rows(accounts, 1) == `2,"sum ""a"", b",5,-3.50,15` + "\n3,count,7,1e3,22\n"
+  expect rows(accounts, 3) == ""
 }

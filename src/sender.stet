@@ -2,7 +2,7 @@
 import backoff
 import tasks
 import ./journal { Ending, History, Journal, endings_in, shows }
-import ./ledger { Answer, Ledger }
+import ./ledger { Ledger }
 import ./pacer { MaxRequests, Pacer, WindowLength }
 import ./queries { Micros, Query }
 import ./server { Reply, Server }
@@ -115,8 +115,15 @@ fn resumed_pacer(limits: Limits, endings: [Ending], wall_now: Moment, now: Monot
 
 // Sends the first unanswered query until it has an answer, which is in the ledger when this
 // returns.
-pub fn Sender.answer(edit self, query: Query) -> Answer {
+pub fn Sender.answer(edit self, query: Query) {
   require query.position == @ledger.answers.size + 1
+  claim if succeeds {
+    @ledger.answers.last() is some(answer)
+      and answer.query == query
+      and @ledger.answers == old @ledger.answers + [answer]
+  } else {
+    @ledger.answers == old @ledger.answers
+  }
 
   var failures = 0
   loop {
@@ -127,7 +134,7 @@ pub fn Sender.answer(edit self, query: Query) -> Answer {
           Log.line("paced: query {query.position} had already been charged, and is counted once")
         }
 
-        return @ledger.answers[query.position - 1]
+        return
       }
       :refused => fail Stop.refused(reply.reason)
       :busy => {}

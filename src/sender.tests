@@ -38,7 +38,7 @@ fn send_all(queue: [Query], limits: Limits) -> (Ledger, Stop?) {
   (file, history) = journal.open("book")
   var sender = Sender.new(server.at("http://noise:80", limits.timeout), limits, file, history)
   for query in queue {
-    _ = sender.answer(query) catch Stop(stop) { return (sender.ledger, stop) }
+    sender.answer(query) catch Stop(stop) { return (sender.ledger, stop) }
   }
 
   (sender.ledger, none)
