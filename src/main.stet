@@ -17,6 +17,10 @@ import ./server
 claim never uses network except [server.Server.ask]
 claim never uses server.Server.ask except [Sender.try_once]
 
+// Nothing else writes a file, or adds to the ledger's.
+claim never uses files except [files.read, journal.open, journal.Journal.save]
+claim never uses journal.Journal.save except [Sender.new, Sender.try_once]
+
 // Sends queued queries to a noisy-answer server, within its request limit and your budget.
 data Options {
   file: cli.File,              // a line for each query: its cost in micro-units, and then its text
@@ -63,6 +67,15 @@ fn read_queue(path: Path) -> List<Query> {
 
 fn start(options: Options, queue: [Query]) -> Sender {
   proved require every index, query in queue { query.position == index + 1 }
+
+  // The sender keeps to the analyst's options, and only starts on a file that fits the ledger.
+  claim before Sender.new(_, limits, _, history) {
+    limits.budget == options.budget
+      and limits.max_requests == options.limit
+      and limits.window == options.window
+      and limits.timeout == options.timeout
+      and Ledger.first_conflict(history.ledger, queue) returned none
+  }
 
   url = settings.parse_url(options.server.setting())
     else fail cannot_start("--server has to be an http or https URL")
@@ -118,6 +131,13 @@ fn explain(stop: sender.Stop, query: Query, remaining: Int) -> Failure {
 
 // Prints the answers that earlier runs got, and then each new one as it comes.
 fn send_queue(edit sending: Sender, queue: [Query], budget: queries.Micros) {
+  // Each new answer is to the file's query in that place, and success means that none is left.
+  claim every index in old sending.ledger.answers.size..sending.ledger.answers.size {
+    queue.get(index) == sending.ledger.answers[index].query
+  }
+
+  claim if succeeds { sending.ledger.answers.size == queue.size }
+
   print(report.header + report.rows(sending.ledger, 0))
   for query in queue[sending.ledger.answers.size..] {
     sending.answer(query) catch e {
