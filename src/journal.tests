@@ -40,6 +40,12 @@ test "a request with no ending may have been charged" {
   expect history.was_cut_off and history.ledger.held == [query] and history.ledger.spent == 0
 }
 
+test "a ledger is read back however much it has spent" {
+  most = Int.max_value()
+  history = history_of("{sent.replace("30", "{most}")}\n{answered}\n")
+  expect history.ledger.spent == most
+}
+
 test "a torn last line is cut off" {
   size = each(0..=answered.size)
   torn = each(answered[..size], "{"\u{0}".repeat(size + 1)}{answered[size..]}\n")

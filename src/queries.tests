@@ -25,3 +25,11 @@ test "a key is the position and the SHA-256 of the text" {
   expect Query { position: 12, text: "abc", cost: 5 }.key()
     == "12-ba7816bf8f01cfea414140de5dae2223b00361a396177a9cb410ff61f20015ad"
 }
+
+// Under the same key, the server would give a corrected query the answer to the old one.
+test "a change anywhere in a long text changes the key" {
+  text = "x".repeat(300)
+  at = each(0..text.size)
+  query = Query { position: 1, text, cost: 5 }
+  expect Query { ..query, text: "{text[..at]}y{text[at + 1..]}" }.key() != query.key()
+}

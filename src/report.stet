@@ -59,3 +59,15 @@ test "a row has the answer beside its query, and the total so far" {
   expect rows(accounts, 1) == `2,"sum ""a"", b",5,-3.50,15` + "\n3,count,7,1e3,22\n"
   expect rows(accounts, 3) == ""
 }
+
+test "the summary adds up all that's held" {
+  var accounts = Ledger.new()
+  for (text, cost) in [("count", 10), ("sum age", 5)] {
+    charge = accounts.reserve(queries.Query { position: 1, text, cost }, 100)
+    accounts.settle(charge, :maybe_charged)
+  }
+
+  expect "{summary(accounts, 1, 100)}".ends_with(
+    "with 15 more held for what the server may have charged"
+  )
+}

@@ -14,6 +14,7 @@ type Move =
   | answer
   | charge_in_silence
   | ask_to_wait(seconds: Int?)
+  | ask_to_wait_and_hang_up(seconds: Int)  // The response's body never comes.
   | break_down
   | refuse
   | pass_on_late(status: Int)  // A gateway asks for a second's wait, but still passes it on.
@@ -44,8 +45,8 @@ fn send_all(queue: [Query], limits: Limits) -> (Ledger, Stop?) {
   (sender.ledger, none)
 }
 
-fn wait_steps(status: Int, seconds: Int) -> List<test_peers.Step> {
-  head = "HTTP/1.1 {status} Busy\r\nretry-after: {seconds}\r\ncontent-length: 0\r\n\r\n"
+fn wait_steps(status: Int, seconds: Int, body_size: Int = 0) -> List<test_peers.Step> {
+  head = "HTTP/1.1 {status} Busy\r\nretry-after: {seconds}\r\ncontent-length: {body_size}\r\n\r\n"
   [test_peers.send(20, head)]
 }
 
@@ -55,6 +56,8 @@ fn steps_for(move: Move, was_charged: Bool) -> List<test_peers.Step> {
     :answer => test_peers.response_steps(20, 200, "\{\"answer\":7,{charge}}")
     :charge_in_silence => []
     :ask_to_wait(some(seconds)) => wait_steps(429, seconds)
+    :ask_to_wait_and_hang_up(seconds) =>
+      wait_steps(429, seconds, body_size: 50) + [test_peers.Step { after_ms: 20, action: :close }]
     :pass_on_late(status) => wait_steps(status, 1)
     :ask_to_wait(none) => test_peers.response_steps(20, 429, "")
     :break_down => test_peers.response_steps(20, 500, "")
@@ -123,6 +126,11 @@ test "each wait that the server asks for is kept, and uses up no try" {
   expect run.stop is none
   expect 90_000 <= run.gap_ms(0, 1) < 90_100 and 60_000 <= run.gap_ms(1, 2) < 60_100
   expect 1000 <= run.gap_ms(2, 3) < 1100
+}
+
+test "a wait is kept even if the rest of its response breaks off" {
+  run = play(queue_costing([1]), [:ask_to_wait_and_hang_up(90)])
+  expect run.stop is none and 90_000 <= run.gap_ms(0, 1) < 90_100
 }
 
 test "when the tries run out, the cost is held and not spent" {

@@ -27,6 +27,11 @@ test "an answer is kept as the server wrote it" {
   ) == Reply { status: :answered, outcome: :answered(value), was_already_charged }
 }
 
+test "an answer that doesn't mention a charge isn't reported as a repeat" {
+  expect reply_to(web.reply(200, `{"answer": 4}`))
+    == Reply { status: :answered, outcome: :answered("4") }
+}
+
 test "a success with no number in it is tried again, and may have been charged" {
   body = each("", "<html>", `{"answer": 4`, `{"answer": null}`, `{"answer": "4"}`, `{}`)
   expect meaning_of(web.reply(200, body)) == (:failed, :maybe_charged)
@@ -61,4 +66,10 @@ test "a wait until a date is measured by the server's clock" {
     ("retry-after", "Sun, 06 Nov 1994 08:50:07 GMT"),
   ]
   expect reply_to(web.reply(429, "", headers)).wait == 30s
+}
+
+test "a wait until a date is measured by this machine's clock if the server gives no time" {
+  until = time.format_http(Clock.now() + 30s)
+  expect reply_to(web.reply(429, "", [("retry-after", until)])).wait is some(wait)
+    and 29s <= wait <= 30s
 }
