@@ -1,8 +1,9 @@
 // These tests run the real main against a fake server, on a simulated machine.
 import tasks
 import server/scenarios {
-  Behavior, move_clock, set_peer_behavior, set_peer_deadline, wait, CommandResult, FakeResponse,
-  PeerRequest, Peers, peer_address, read_file, run_command, set_peer, start_command, write_file,
+  Behavior, main_host, move_clock, set_peer_behavior, set_peer_deadline, wait, CommandResult,
+  FakeResponse, PeerRequest, Peers, peer_address, read_file, run_command, set_peer, start_command,
+  write_file,
 }
 
 with scenarios
@@ -24,6 +25,7 @@ NoisyServer is Peers {
     }
 
     was_charged = @charges.has(key)
+    expect not was_charged or @charges[key] == request.int_at("cost")
     @charges[key] = request.int_at("cost")
     expect @total() <= 100  // No test has a larger budget.
     FakeResponse { body: "\{\"answer\":{query.size}.5,\"already_charged\":{was_charged}}" }
@@ -264,5 +266,74 @@ test "a server that can't be reached costs nothing" {
     run = run_command(arguments())
     expect run.exit_code == 4
     expect run.stderr.ends_with("answered 0 of 3, and spent 0 of 100 micro-units\n")
+  })
+}
+
+// ## Many runs on one ledger
+
+table QueryFile | text: Str {
+  original      | "30 count\n30 count\n40 sum age\n"
+  repriced      | "10 count\n10 count\n40 sum age\n"
+  replaced      | "30 count\n45 sum pay\n40 sum age\n"
+  moved         | "45 sum pay\n30 count\n30 count\n"
+  refused       | "30 count\n30 sum nothing\n"
+}
+
+type Trouble = no_trouble | slow_reply | late_arrival | hang_up | busy | down
+type Finish = exits | killed(after_seconds: u8) | loses_power(after_seconds: u8)
+data Attempt { file: QueryFile, trouble: Trouble, finish: Finish }
+type Attempts = List<Attempt> where it.size <= 5
+
+table response_for(trouble: Trouble) -> scenarios.PeerResponse {
+  :no_trouble   => :ok
+  :slow_reply   => :slow(9s)
+  :late_arrival => :late(9s)
+  :hang_up      => :drop
+  :busy         => :status(429)
+  :down         => :down
+}
+
+// Returns what was printed.
+fn Attempt.make(self) -> Text {
+  write_file("queries", @file.text)
+  set_peer("noise", response_for(@trouble), optional: true)
+  process = start_command(arguments(more: "--tries 2"))
+  match @finish {
+    :exits => _ = process.wait_for_exit(5m)  // A server that stays busy is waited for forever.
+    :killed(seconds) => wait(1s * (seconds % 12))
+    :loses_power(seconds) => {
+      wait(1s * (seconds % 12))
+      main_host().power_loss()
+    }
+  }
+
+  process.signal(:kill)
+  _ = process.wait_for_exit(1s)
+  process.stdout()
+}
+
+fn saved_ledger() -> Ledger {
+  main_host().run_function(() => journal.open("book").1.ledger catch e { panic("{e}") })
+}
+
+// The fake server itself checks the budget, and that no key changes its cost.
+test "the rules hold through edits, kills and power cuts" (attempts: Attempts) {
+  set_time_limit(120s)
+  with_queries("", () => {
+    var printed = ""
+    for attempt in attempts {
+      output = attempt.make()
+      expect output.starts_with(printed) or printed.starts_with(output)  // No answer changes.
+      if output.size > printed.size { printed = output }
+    }
+
+    wait(10s)  // Whatever is still on its way arrives.
+    accounts = saved_ledger()
+    expect Peers.kept_to_limit()
+    expect (report.header + report.rows(accounts, 0)).starts_with(printed)
+    expect accounts.answers.all(
+      answer => Peers.charges.get(answer.query.key()) == answer.query.cost
+    )
+    expect accounts.spent <= Peers.total() <= accounts.spent + accounts.held_total() <= 100
   })
 }
