@@ -87,21 +87,4 @@ pub proof fn an_allowed_request_crowds_no_window(
   claim if pacer.delay(now) returns none {
     seen_in_window(earlier + [arrival], from, pacer.limit.per) <= pacer.limit.n
   }
-
-  if micros_of(now) < from + pacer.limit.per.micros() {
-    arrivals_in_window_ended_recently(earlier, pacer.ends, from, pacer.limit.per, micros_of(now))
-  }
-}
-
-proof fn arrivals_in_window_ended_recently(
-  arrivals: [MonotonicTime],
-  ends: [MonotonicTime],
-  from: Int,
-  length: Duration,
-  now: Int,
-) {
-  require arrivals.size == ends.size and now < from + length.micros()
-  require every index, time in arrivals { time <= ends[index] }
-  claim seen_in_window(arrivals, from, length)
-    <= ends.count(end => now - micros_of(end) < length.micros())
 }

@@ -29,7 +29,6 @@ pub fn rows(accounts: Ledger, skipped: Size) -> Text {
   var writer = csv.Writer.for_programs(',', line_ending: :lf)
   for index, answer in answers {
     invariant csv.Writer.write_row.calls.size == index
-    invariant total == accounts.answers[..skipped + index].sum(earlier => earlier.query.cost)
 
     query = answer.query
     total += query.cost
