@@ -37,6 +37,16 @@ pub type Sender {
   // The budget is checked against just what the saved entries show, in this run as in the next.
   claim shows(@journal.entries, @ledger)
 
+  // The limits stay as they were given, and no request, pause or entry is forgotten.
+  claim every method {
+    @limits == old @limits
+      and @pacer.paused_until >= old @pacer.paused_until
+      and @pacer.ends.size >= old @pacer.ends.size
+      and @pacer.ends[..old @pacer.ends.size] == old @pacer.ends
+      and @journal.entries.size >= old @journal.entries.size
+      and @journal.entries[..old @journal.entries.size] == old @journal.entries
+  }
+
 // Carries on from where earlier runs stopped.
 pub fn Sender.new(
   take server: Server,
@@ -181,10 +191,8 @@ fn Sender.try_once(edit self, query: Query) -> Reply {
 
   claim before Server.ask(_, sent) { Journal.save(entry: :sent(sent)) returned _ }
 
-  // The pacer counts each request once, and forgets nothing.
+  // The pacer counts each request once.
   claim @pacer.ends.size == old @pacer.ends.size + Server.ask.calls.size
-  claim @pacer.ends[..old @pacer.ends.size] == old @pacer.ends
-  claim @pacer.paused_until >= old @pacer.paused_until
 
   // A request is counted from no sooner than its reply, and so is the wait that it asks for.
   claim after Server.ask(_, _) returned reply {
