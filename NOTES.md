@@ -6,6 +6,7 @@
 - **What does a query cost if no try at it is ever answered?** The server may have charged it. It isn't in the total, which is of answered queries alone, but its cost is held back from the remaining budget until a reply settles it.
 - **What if the file is edited between runs?** A query that moves gets a new key, and would be charged again. So a file is refused unless every answered query is still in its place.
 - **Can the limit always be kept?** Only if a request reaches the server within `--timeout` or never, and nobody else uses the same allowance. Time between runs is measured by this machine's clock, so setting it forward shortens a wait that's left from an earlier run.
+- **Can every wait be kept?** Not if the run is killed, or the ledger can't be written, between the reply and its entry. The next run then only holds off for `--timeout`. Nor if it comes with a 2xx whose body breaks off, since the HTTP client doesn't give that response's headers.
 
 ## Rules that must always hold
 1. I'm charged once for a query, however many times it's sent: the ledger's total is the sum of the costs of the answered queries.
@@ -19,7 +20,7 @@
 - The text is sent as it is. Whether it's a valid count or sum is for the server to say.
 - A cost may be 0. One bad line stops the run before anything is sent.
 - The run stops at the first query that's over budget or refused, even if a later one would go through.
-- A query that may have been charged can be removed or replaced, and its cost then stays held. A file that gives it another cost, or moves it down, is refused.
+- A query that may have been charged can be removed or replaced, and its cost then stays held. A file that gives it another cost, or moves it down, is refused. Once its replacement has been answered, asking it again is a new query, with a new charge.
 - The ledger doesn't keep the budget or the limit, so each run's options apply to all that was sent before.
 - A request counts toward the limit from when it ends. If it has no answer and may have been charged, as after any 5xx, that's the end of its timeout, and nothing is sent until then, even if the server asked for a shorter wait. One that was cut off by a kill is given a whole timeout from the start of the next run.
 - Tries are at least 1 s apart, which doubles with each failure up to a minute. A 429 with no `Retry-After` is a wait of one window.

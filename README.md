@@ -45,16 +45,38 @@ A query is `POST /queries`, with a body such as `{"query": "count where smoker",
 | None, 408, 409, any other 5xx, or a 2xx that isn't an answer | Sends it again under the same key |
 | Any other 4xx, `{"error": "…", "already_charged": false}`, or a redirect | Stops. A 4xx with `false` releases the cost that was held for the query |
 
-`Retry-After` is honored on any response.
+`Retry-After` is honored on any response, except a 2xx whose body breaks off. A request that has no answer and may have been charged, as after any 5xx, is also given the rest of `--timeout` to arrive before another is sent.
 
 ## What's proved
-- The ledger's total is the sum of the costs of the answered queries, each counted once and in file order.
-- A query's key depends only on its text and its position, and different positions give different keys. Every request carries its query's key.
-- A query is only sent if the budget covers it on top of all that the ledger has as spent or held. The ledger allows the next query whenever the budget does cover it.
+**Spending**
+- The ledger's total is the sum of the costs of the answered queries, each counted once and in file order. A query that's in doubt has its cost held once.
+- A query is only sent if `--budget` covers it on top of all that the ledger has as spent or held. The ledger allows the next query whenever the budget does cover it.
+- The ledger has just the answers and holds that its saved entries show, when a run starts and after every try. By those entries, a query that may have been charged stays answered or held unless the server says that it has no charge. Reading the file's lines as entries is only tested.
+- A request is only taken to have charged nothing if it never left, or got a 4xx other than 408 or 409. Only a 200 is taken as an answer. Reading a response's body is only tested.
+- Each row has its answer's query, cost and value, and its `total_spent` is the sum of the costs up to that row, so the latest is the ledger's total. That's of the cells given to the CSV writer. The printed text, and that each row is printed once, are only tested.
+
+**Queries**
+- A query's key depends only on its text and its position, and different positions give different keys. Every request carries its query's key, text and cost, and the HTTP client is told not to repeat it.
+- Each answer is recorded for the file's query in that place. Sending only starts if every answered query is still in its place, and none that's in doubt, in a place with no answer yet, has been repriced or moved down. That check refuses no other file.
+
+**The limit**
+- A request is only sent once the pacer, which has `--limit` and `--window`, allows it at a time read from the clock. The pacer allows none during a pause.
+- A request that the pacer allows takes no window over the limit, provided that each request it has counted reached the server by the time that it was counted from.
+- Each request is counted from no sooner than its reply, or than the end of its timeout if it may have been charged without an answer. Nothing is sent until then, or until the wait that was read from its reply has passed, counted from that reply.
+- That wait, and the time left to arrive, are saved. A run's pacer starts with the last `--limit` saved requests and their waits, and gives one that was cut off a whole timeout.
+
+These four are proved separately, and of the clocks' readings. That they add up to the limit at a real server rests on the conditions in NOTES.md, and is only tested.
+
+**The disk**
 - A request is written to the ledger's file, and synced, before it's sent, and its outcome before its try returns.
-- A request is only sent once the pacer allows it, and the pacer is told of each. The pacer allows none during a pause, or while the requests that it was told of fill the window.
+- Opening the ledger cuts off at most its last line, and syncs the rest. That a sync survives a power cut is up to the disk.
+- No other code sends a request or writes a file, which the compiler checks.
+
+## What's checked as it runs
+The program stops with a panic if it's about to send any query but the first unanswered one, or finds that a request it has sent didn't fit in the window.
 
 ## What's only tested
-- The times and pauses that the pacer is given, in a run and from earlier runs, and so that the limit holds as the server sees it.
-- What each response means for a charge, retrying, reading the query file and the ledger's file, and what's printed.
-- Recovery from kills, power cuts, disk faults and lost replies, and two runs at once. These are simulated, and test/run.py tries the built program against a real socket.
+- Reading the query file, the ledger's file, and a response's body and `Retry-After`. Also the names in a request's JSON, and that different texts have different keys.
+- That the program gets on with its work: it retries, waits no longer than it has to, and accepts the ledger that it wrote.
+- What's printed, and the exit codes.
+- Recovery from kills, power cuts, disk faults and lost replies, files that are edited between those, and two runs at once. These are simulated, and test/run.py tries the built program against a real socket.
