@@ -14,7 +14,7 @@ type Move =
   | answer
   | charge_in_silence
   | ask_to_wait(seconds: Int?)
-  | ask_to_wait_and_hang_up(seconds: Int)  // The response's body never comes.
+  | break_off(response: Text, then: test_peers.Action?)  // It sends this much, and no more.
   | break_down
   | refuse
   | pass_on_late(status: Int)  // A gateway asks for a second's wait, but still passes it on.
@@ -45,9 +45,12 @@ fn send_all(queue: [Query], limits: Limits) -> (Ledger, Stop?) {
   (sender.ledger, none)
 }
 
-fn wait_steps(status: Int, seconds: Int, body_size: Int = 0) -> List<test_peers.Step> {
-  head = "HTTP/1.1 {status} Busy\r\nretry-after: {seconds}\r\ncontent-length: {body_size}\r\n\r\n"
-  [test_peers.send(20, head)]
+fn head_with_wait(status: Int, seconds: Int, framing: Str) -> Text {
+  "HTTP/1.1 {status} Busy\r\nretry-after: {seconds}\r\n{framing}\r\n\r\n"
+}
+
+fn wait_steps(status: Int, seconds: Int) -> List<test_peers.Step> {
+  [test_peers.send(20, head_with_wait(status, seconds, "content-length: 0"))]
 }
 
 fn steps_for(move: Move, was_charged: Bool) -> List<test_peers.Step> {
@@ -56,8 +59,11 @@ fn steps_for(move: Move, was_charged: Bool) -> List<test_peers.Step> {
     :answer => test_peers.response_steps(20, 200, "\{\"answer\":7,{charge}}")
     :charge_in_silence => []
     :ask_to_wait(some(seconds)) => wait_steps(429, seconds)
-    :ask_to_wait_and_hang_up(seconds) =>
-      wait_steps(429, seconds, body_size: 50) + [test_peers.Step { after_ms: 20, action: :close }]
+    :break_off(response, none) => [test_peers.send(20, response)]
+    :break_off(response, some(action)) => [
+      test_peers.send(20, response),
+      test_peers.Step { after_ms: 20, action },
+    ]
     :pass_on_late(status) => wait_steps(status, 1)
     :ask_to_wait(none) => test_peers.response_steps(20, 429, "")
     :break_down => test_peers.response_steps(20, 500, "")
@@ -129,8 +135,14 @@ test "each wait that the server asks for is kept, and uses up no try" {
 }
 
 test "a wait is kept even if the rest of its response breaks off" {
-  run = play(queue_costing([1]), [:ask_to_wait_and_hang_up(90)])
+  head = head_with_wait(each(429, 200), 90, "content-length: 50")
+  run = play(queue_costing([1]), [:break_off(head, :close)])
   expect run.stop is none and 90_000 <= run.gap_ms(0, 1) < 90_100
+}
+
+test "a 429 whose headers break off is a wait of one window" {
+  run = play(queue_costing([1]), [:break_off("HTTP/1.1 429 Busy\r\nretry-af", :close)])
+  expect run.stop is none and 60_000 <= run.gap_ms(0, 1) < 60_100
 }
 
 test "when the tries run out, the cost is held and not spent" {
