@@ -145,6 +145,37 @@ test "a 429 whose headers break off is a wait of one window" {
   expect run.stop is none and 60_000 <= run.gap_ms(0, 1) < 60_100
 }
 
+type FinalStatus = Int where 200 <= it <= 599
+type Cutoff = hangs_up | resets | stalls
+
+table action_for(cutoff: Cutoff) -> test_peers.Action? {
+  :hangs_up => :close
+  :resets   => :reset
+  :stalls   => none
+}
+
+test "no wait is lost, whatever the status and however much of the body comes" (
+  status: FinalStatus,
+  seconds: Seconds,
+  bytes_sent: u8,
+  cutoff: Cutoff,
+) {
+  (framing, body) = each(
+    ("content-length: 12", `{"answer":7}`),
+    ("transfer-encoding: chunked", "c\r\n\{\"answer\":7}\r\n0\r\n\r\n"),
+    ("connection: close", `{"answer":7}`),
+  )
+  response = head_with_wait(status, seconds, framing) + body[..Int(bytes_sent) % (body.size + 1)]
+
+  // After a refusal, the next request is the next run's.
+  queue = queue_costing([1, 1])
+  started = Clock.monotonic()
+  run = play(queue, [:break_off(response, action_for(cutoff))])
+  next_at_ms = run.arrivals.get(1)?.at_ms
+    else ((Clock.monotonic() - started).ms() + play(queue, []).arrivals[0].at_ms)
+  expect next_at_ms - run.arrivals[0].at_ms >= seconds * 1000
+}
+
 test "when the tries run out, the cost is held and not spent" {
   queue = queue_costing([30, 1])
   run = play(queue, [:break_down, :break_down, :break_down], Limits { ..usual, timeout: 500ms })
