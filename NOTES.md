@@ -6,7 +6,7 @@
 - **What does a query cost if no try at it is ever answered?** The server may have charged it. It isn't in the total, which is of answered queries alone, but its cost is held back from the remaining budget until a reply settles it.
 - **What if the file is edited between runs?** A query that moves gets a new key, and would be charged again. So a file is refused unless every answered query is still in its place.
 - **Can the limit always be kept?** Only if a request reaches the server within `--timeout` or never, and nobody else uses the same allowance. Time between runs is measured by this machine's clock, so setting it forward shortens a wait that's left from an earlier run.
-- **Can every wait be kept?** Not if the run is killed, or the ledger can't be written, between the reply and its entry. The next run then only holds off for `--timeout`. Nor if it comes with a 2xx whose body breaks off, since the HTTP client doesn't give that response's headers.
+- **Can every wait be kept?** Not if the run is killed, or the ledger can't be written, between the reply and its entry. The next run then only holds off for `--timeout`. Nor if the reply breaks off in its headers, which are then all lost. The status is then acted on alone.
 
 ## Rules that must always hold
 1. I'm charged once for a query, however many times it's sent: the ledger's total is the sum of the costs of the answered queries.

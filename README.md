@@ -45,7 +45,7 @@ A query is `POST /queries`, with a body such as `{"query": "count where smoker",
 | None, 408, 409, any other 5xx, or a 2xx that isn't an answer | Sends it again under the same key |
 | Any other 4xx, `{"error": "…", "already_charged": false}`, or a redirect | Stops. A 4xx with `false` releases the cost that was held for the query |
 
-`Retry-After` is honored on any response, except a 2xx whose body breaks off. A request that has no answer and may have been charged, as after any 5xx, is also given the rest of `--timeout` to arrive before another is sent.
+Only the first 64 KiB of a body is read. `Retry-After` is honored on any response whose headers arrive whole, even if its body doesn't. A request that has no answer and may have been charged, as after any 5xx, is also given the rest of `--timeout` to arrive before another is sent.
 
 ## What's proved
 **Spending**

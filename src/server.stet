@@ -78,7 +78,8 @@ pub fn Server.ask(self, query: Query) -> Reply {
     headers: [("idempotency-key", key)],
     body: :json(body),
     effect: :once,        // Otherwise the key would let the connection pool resend it, unpaced.
-    truncate_body: true,  // A Retry-After header counts even if the body breaks off.
+    status_only: true,    // The status and Retry-After count even if the rest breaks off.
+    truncate_body: true,  // The body is still waited for, until the timeout.
   }
 
   sent = @api.send("/queries", request)
