@@ -60,6 +60,11 @@ test "a wait is read from any response, however long it is" {
   expect reply_to(web.reply(503, "", [("retry-after", "7")])).status is :busy
 }
 
+test "a gateway's short wait doesn't hide the server's long one" {
+  headers = [("retry-after", "1"), ("retry-after", "90")]
+  expect reply_to(web.reply(429, "", headers)).wait == 90s
+}
+
 test "a wait until a date is measured by the server's clock" {
   headers = [
     ("date", "Sun, 06 Nov 1994 08:49:37 GMT"),
