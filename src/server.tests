@@ -78,3 +78,23 @@ test "a wait until a date is measured by this machine's clock if the server give
   expect reply_to(web.reply(429, "", [("retry-after", until)])).wait is some(wait)
     and 29s <= wait <= 30s
 }
+
+type WaitHeader = after(seconds: u16) | until(seconds: u16) | unreadable
+
+test "a response's wait is the longest that it asks for, in any form" (drawn: List<WaitHeader>) {
+  now = Clock.now()
+  var headers: List<(Text, Text)> = [("date", time.format_http(now))], waits = List<Duration>()
+  for header in drawn {
+    value = match header {
+      :after(seconds) => "{seconds}"
+      :until(seconds) => time.format_http(now + 1s * seconds)
+      :unreadable => "soon"
+    }
+
+    headers.push(("retry-after", value))
+    if header is :after(seconds) | :until(seconds) { waits.push(1s * seconds) }
+  }
+
+  response = web.reply(429, "", headers.map(((name, value)) => (name[..], value[..])))
+  expect reply_to(response).wait == waits.max()
+}
