@@ -23,6 +23,6 @@
 - A query that may have been charged can be removed or replaced, and its cost then stays held. A file that gives it another cost, or moves it down, is refused. Once its replacement has been answered, asking it again is a new query, with a new charge.
 - The ledger doesn't keep the budget or the limit, so each run's options apply to all that was sent before.
 - A request counts toward the limit from when it ends. If it has no answer and may have been charged, as after any 5xx, that's the end of its timeout, and nothing is sent until then, even if the server asked for a shorter wait. One that was cut off by a kill is given a whole timeout from the start of the next run.
-- Tries are at least 1 s apart, which doubles with each failure up to a minute. A 429 with no `Retry-After` is a wait of one window.
+- Tries are at least 1 s apart, which doubles with each failure up to a minute. A 429 with no `Retry-After` that can be read is a wait of one window. If a response has several, the longest is kept.
 - A wait that the server asks for has no upper limit, and nor has the number of them.
 - A torn last line in the ledger is dropped. Any other line that can't be read, or is out of order, stops the run and is left as it is.

@@ -128,7 +128,8 @@ fn read_body(bytes: [u8]) -> Body {
 // A date is measured by the server's own clock, in case this machine's is ahead of it.
 fn requested_wait(response: web.Response, now: Moment) -> Duration? {
   server_now = time.parse_http(response.header("date") else "", now) else now
-  response.retry_after(server_now, limit: forever)
+  values = response.headers.all("retry-after")  // A gateway may add one of its own.
+  values.filter_map(value => time.parse_retry_after(value, server_now, limit: forever)).max()
 }
 
 // These two tables are for a response with no answer. A 409 means that an earlier request with the
