@@ -152,6 +152,8 @@ test "spending stops when nobody is reading the answers" {
 
 // ## From one run to the next
 
+fn one_at_a_time(more: Str = "") -> Text { arguments(more: more).replace("--limit 2", "--limit 1") }
+
 fn kill_after(time: Duration, command: Str) {
   process = start_command(command)
   wait(time)
@@ -171,7 +173,7 @@ test "a run counts the requests of the runs before it, and waits no longer than 
 test "a run can have a lower limit than the last" {
   with_queries(three_queries, () => {
     expect run_command(arguments(budget: 60)).exit_code == 1
-    expect run_command(arguments().replace("--limit 2", "--limit 1")).stdout == all_rows
+    expect run_command(one_at_a_time()).stdout == all_rows
     expect 60s <= Peers.arrivals[2] - Peers.arrivals[1] < 61s
   })
 }
@@ -208,7 +210,7 @@ test "a request that a kill cut off is held against the budget, and counts towar
 
     set_peer("noise", :ok)
     write_file("queries", "40 sum age\n1 sum pay\n")
-    second = run_command(arguments().replace("--limit 2", "--limit 1"))
+    second = run_command(one_at_a_time())
     expect second.exit_code == 1 and second.stdout == report.header + "1,sum age,40,7.5,40\n"
     expect Peers.total() == 100 and Peers.arrivals[1] - Peers.arrivals[0] >= 60s
   })
@@ -216,25 +218,34 @@ test "a request that a kill cut off is held against the budget, and counts towar
 
 test "a request that reaches the server after its run has ended isn't crowded by the next run" {
   with_queries("30 count\n", () => {
-    one_at_a_time = arguments(more: "--tries 1").replace("--limit 2", "--limit 1")
     set_peer("noise", :late(9s))
-    expect run_command(one_at_a_time).exit_code == 4 and Peers.arrivals.is_empty()
+    expect run_command(one_at_a_time("--tries 1")).exit_code == 4 and Peers.arrivals.is_empty()
 
     set_peer("noise", :ok)
-    expect run_command(one_at_a_time).exit_code == 0
+    expect run_command(one_at_a_time("--tries 1")).exit_code == 0
     expect 60s <= Peers.arrivals[1] - Peers.arrivals[0] < 62s
   })
 }
 
 test "a request that a kill cut off is given a whole timeout, however often the run restarts" {
   with_queries("30 count\n", () => {
-    one_at_a_time = arguments().replace("--limit 2", "--limit 1")
     set_peer("noise", :slow(9s))
-    for _ in 0..each(1, 2) { kill_after(1s, one_at_a_time) }
+    for _ in 0..each(1, 2) { kill_after(1s, one_at_a_time()) }
 
     set_peer("noise", :ok)
-    expect run_command(one_at_a_time).exit_code == 0
+    expect run_command(one_at_a_time()).exit_code == 0
     expect Peers.arrivals.size == 2 and 60s <= Peers.arrivals[1] - Peers.arrivals[0] < 63s
+  })
+}
+
+test "a request that a kill cut off keeps its own timeout if the next run has a shorter one" {
+  with_queries("30 count\n", () => {
+    set_peer("noise", :slow(45s))
+    kill_after(1s, one_at_a_time("--timeout 50s"))
+
+    set_peer("noise", :ok)
+    expect run_command(one_at_a_time("--timeout 2s")).exit_code == 0
+    expect Peers.arrivals.size == 2 and 60s <= Peers.arrivals[1] - Peers.arrivals[0] < 67s
   })
 }
 
