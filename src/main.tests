@@ -308,8 +308,12 @@ table response_for(trouble: Trouble) -> scenarios.PeerResponse {
 fn Attempt.make(self) -> Text {
   write_file("queries", @file.text)
   set_peer("noise", response_for(@trouble), optional: true)
-  process = start_command(arguments(more: "--tries 2"))
-  match @finish {
+  run_until(@finish, arguments(more: "--tries 2"))
+}
+
+fn run_until(finish: Finish, command: Str) -> Text {
+  process = start_command(command)
+  match finish {
     :exits => _ = process.wait_for_exit(5m)  // A server that stays busy is waited for forever.
     :killed(seconds) => wait(1s * (seconds % 12))
     :loses_power(seconds) => {
@@ -346,5 +350,24 @@ test "the rules hold through edits, kills and power cuts" (attempts: Attempts) {
       answer => Peers.charges.get(answer.query.key()) == answer.query.cost
     )
     expect accounts.spent <= Peers.total() <= accounts.spent + accounts.held_total() <= 100
+  })
+}
+
+type TimeoutSeconds = Int where 2 <= it <= 50
+data SlowRun { timeout: TimeoutSeconds, fails_at_once: Bool, finish: Finish }
+type SlowRuns = List<SlowRun> where it.size <= 4
+
+test "the limit holds for any requests that arrive within their own timeouts" (runs: SlowRuns) {
+  set_time_limit(120s)
+  with_queries(three_queries, () => {
+    for run in runs {
+      delay = 1s * (run.timeout - 1)
+      set_peer("noise", if run.fails_at_once { :late(delay) } else { :slow(delay) }, optional: true)
+      _ = run_until(run.finish, one_at_a_time("--tries 1 --timeout {run.timeout}s"))
+    }
+
+    wait(50s)  // Whatever is still on its way arrives.
+    times = Peers.arrivals.sorted()
+    for index in 1..times.size { expect times[index] - times[index - 1] >= 60s }
   })
 }
