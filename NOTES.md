@@ -5,7 +5,7 @@
 - **How does the server state its limit and budget?** It's taken that the analyst is told them, and passes them as options. Asking the server would itself be a request, sent before the limit was known.
 - **What does a query cost if no try at it is ever answered?** The server may have charged it. It isn't in the total, which is of answered queries alone, but its cost is held back from the remaining budget until a reply settles it.
 - **What if the file is edited between runs?** A query that moves gets a new key, and would be charged again. So a file is refused unless every answered query is still in its place.
-- **Can the limit always be kept?** Only if a request reaches the server within `--timeout` or never, and nobody else uses the same allowance. Time between runs is measured by this machine's clock, so setting it forward shortens a wait that's left from an earlier run.
+- **Can the limit always be kept?** Only if a request reaches the server within its run's `--timeout` or never, and nobody else uses the same allowance. Time between runs is measured by this machine's clock, so setting it forward shortens a wait that's left from an earlier run.
 - **Can every wait be kept?** Not if the run is killed, or the ledger can't be written, between the reply and its entry. The next run then only holds off for `--timeout`. Nor if the reply breaks off in its headers, which are then all lost. The status is then acted on alone.
 
 ## Rules that must always hold
@@ -22,7 +22,7 @@
 - The run stops at the first query that's over budget or refused, even if a later one would go through.
 - A query that may have been charged can be removed or replaced, and its cost then stays held. A file that gives it another cost, or moves it down, is refused. Once its replacement has been answered, asking it again is a new query, with a new charge.
 - The ledger doesn't keep the budget or the limit, so each run's options apply to all that was sent before.
-- A request counts toward the limit from when it ends. If it has no answer and may have been charged, as after any 5xx, that's the end of its timeout, and nothing is sent until then, even if the server asked for a shorter wait. One that was cut off by a kill is given a whole timeout from the start of the next run.
+- A request counts toward the limit from when it ends. If it has no answer and may have been charged, as after any 5xx, that's the end of its timeout, and nothing is sent until then, even if the server asked for a shorter wait. One that was cut off by a kill is given a whole timeout from the start of the next run: its own or that run's, whichever is longer.
 - Tries are at least 1 s apart, which doubles with each failure up to a minute. A 429 with no `Retry-After` that can be read is a wait of one window. If a response has several, the longest is kept.
 - A wait that the server asks for has no upper limit, and nor has the number of them.
 - A torn last line in the ledger is dropped. Any other line that can't be read, or is out of order, stops the run and is left as it is.

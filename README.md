@@ -63,7 +63,7 @@ Only the first 64 KiB of a body is read. `Retry-After` is honored on any respons
 - A request is only sent once the pacer, which has `--limit` and `--window`, allows it at a time read from the clock. The pacer allows none during a pause.
 - A request that the pacer allows takes no window over the limit, provided that each request it has counted reached the server by the time that it was counted from.
 - Each request is counted from no sooner than its reply, or than the end of its timeout if it may have been charged without an answer. Nothing is sent until then, or until the wait that was read from its reply has passed, counted from that reply.
-- That wait, and the time left to arrive, are saved. A run's pacer starts with the last `--limit` saved requests and their waits, and gives one that was cut off a whole timeout.
+- That wait, and the time left to arrive, are saved. A run's pacer starts with the last `--limit` saved requests and their waits, and gives one that was cut off at least the whole timeout that it was sent with.
 
 These four are proved separately, and of the clocks' readings. That they add up to the limit at a real server rests on the conditions in NOTES.md, and is only tested.
 

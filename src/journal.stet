@@ -1,13 +1,19 @@
 // The ledger on disk: a line of JSON before each request, and another once it has ended.
+import format { Flat }
 import io
 import json { Json }
 import time
 import ./ledger { Answer, Ledger, Outcome }
 import ./queries { Query }
 
-pub type Entry = sent(Query) | ended(Ending)
+pub type Entry = sent(Request) | ended(Ending)
 
 pub Entry is Json { is_saved = true }
+
+// `timeout` is how long the request may take to reach the server. Older ledgers don't have it.
+pub data Request { query: Flat<Query>, timeout: time.Milliseconds = 0s }
+
+pub Request is Json { timeout as "timeout_ms" }
 
 // For `grace` after `at`, the request may still reach the server. `wait` is what the server asked
 // for.
@@ -15,8 +21,8 @@ pub data Ending { outcome: Outcome, at: Moment, grace: time.Milliseconds, wait: 
 
 pub Ending is Json { grace as "grace_ms", wait as "wait_ms" }
 
-// What earlier runs did. `was_cut_off` means that the last of them stopped during a request.
-pub data History { ledger: Ledger, endings: List<Ending>, was_cut_off: Bool }
+// What earlier runs did. `cut_off` is the request that the last of them stopped during, if any.
+pub data History { ledger: Ledger, endings: List<Ending>, cut_off: Request? }
 
 pub data Damaged { line_number: Int }
 
@@ -114,7 +120,7 @@ pub fn replay(entries: [Entry]) -> History {
     invariant shows(done, accounts) and endings == endings_in(done)
     invariant (done.last() is some(:sent(_))) == (done.size % 2 == 1)
 
-    :sent(query) = entries[index] else fail Damaged { line_number: index + 1 }
+    :sent(request) = entries[index] else fail Damaged { line_number: index + 1 }
     outcome: Outcome = match entries.get(index + 1) {
       some(:ended(ending)) => {
         endings.push(ending)
@@ -125,26 +131,31 @@ pub fn replay(entries: [Entry]) -> History {
     }
 
     // What has been sent counts, whatever the budget is now.
-    charge = accounts.reserve(query, Int.max_value()) catch ledger.Refusal(_) {
+    charge = accounts.reserve(request.query.value, Int.max_value()) catch ledger.Refusal(_) {
       fail Damaged { line_number: index + 1 }
     }
 
     accounts.settle(charge, outcome)
   }
 
-  History { ledger: accounts, endings, was_cut_off: entries.size % 2 == 1 }
+  cut_off = if entries.last() is some(:sent(request)) { request } else { none }
+  History { ledger: accounts, endings, cut_off }
 }
 
 // ## What the entries show, in terms that owe nothing to the ledger's own methods
+
+pub spec fn Entry.sends(self, query: Query) -> Bool {
+  self is :sent(request) and request.query.value == query
+}
 
 // Each request whose ending has an answer, in order.
 pub spec fn answers_in(entries: [Entry]) -> [Answer] {
   last = entries.last() else return []
   earlier = entries[..entries.size - 1]
-  if earlier.last() is some(:sent(query))
+  if earlier.last() is some(:sent(request))
       and last is :ended(ending)
       and ending.outcome is :answered(value) {
-    answers_in(earlier) + [Answer { query, value }]
+    answers_in(earlier) + [Answer { query: request.query.value, value }]
   } else {
     answers_in(earlier)
   }
@@ -154,14 +165,14 @@ pub spec fn answers_in(entries: [Entry]) -> [Answer] {
 pub spec fn is_in_doubt(entries: [Entry], query: Query) -> Bool {
   last = entries.last() else return false
   earlier = entries[..entries.size - 1]
-  if earlier.last() is some(:sent(sent)) and sent == query and last is :ended(ending) {
+  if earlier.last() is some(previous) and previous.sends(query) and last is :ended(ending) {
     match ending.outcome {
       :answered(_) | :never_charged => false
       :had_no_effect => is_in_doubt(entries[..entries.size - 2], query)
       :maybe_charged => true
     }
   } else {
-    last == :sent(query) or is_in_doubt(earlier, query)
+    last.sends(query) or is_in_doubt(earlier, query)
   }
 }
 
@@ -180,16 +191,16 @@ pub spec fn shows(entries: [Entry], accounts: Ledger) -> Bool {
 pub spec fn History.is_of(self, entries: [Entry]) -> Bool {
   shows(entries, @ledger)
     and @endings == endings_in(entries)
-    and @was_cut_off == (entries.last() is some(:sent(_)))
+    and @cut_off == if entries.last() is some(:sent(request)) { request } else { none }
 }
 
 // No spending is forgotten. Once a request may have been charged, its query is answered or in doubt
 // for good, unless the server says later that it has no charge.
 pub proof fn a_charge_is_never_forgotten(entries: [Entry], index: Int, query: Query) {
-  require index >= 0 and entries.get(index) == :sent(query)
+  require 0 <= index < entries.size and entries[index].sends(query)
   require entries.get(index + 1) is not some(:ended(Ending { outcome: :had_no_effect, .. }))
   require every later in index + 1..entries.size {
-    entries[later - 1] != :sent(query)
+    not entries[later - 1].sends(query)
       or entries[later] is not :ended(Ending { outcome: :never_charged, .. })
   }
 

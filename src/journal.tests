@@ -4,7 +4,8 @@ with Fs, Disk, FileInfo, FileControl = FakeDisk.new()
 
 const path = "book/ledger.jsonl"
 const query = Query { position: 1, text: "count", cost: 30 }
-const sent = `{"sent":{"position":1,"text":"count","cost":30}}`
+const request = Request { query: Flat(query), timeout: 5s }
+const sent = `{"sent":{"position":1,"text":"count","cost":30,"timeout_ms":5000}}`
 
 const answered = `{"ended":{"outcome":{"answered":"4.5"},"at":"1970-01-01T00:00:00.000Z","grace_ms":0,"wait_ms":2000}}`
 
@@ -27,17 +28,22 @@ fn add_without_sync(line: Str) {
 
 test "what one run saves, the next one reads" {
   ending = Ending { outcome: :answered("4.5"), at: Moment.epoch(), grace: 0s, wait: 2s }
-  save_all([:sent(query), :ended(ending)])
+  save_all([:sent(request), :ended(ending)])
 
   expect io.read_text(path) == "{sent}\n{answered}\n"
   (_, history) = open("book")
   expect history.ledger.answers == [ledger.Answer { query, value: "4.5" }]
-  expect history.endings == [ending] and not history.was_cut_off
+  expect history.endings == [ending] and history.cut_off is none
 }
 
 test "a request with no ending may have been charged" {
   history = history_of("{sent}\n")
-  expect history.was_cut_off and history.ledger.held == [query] and history.ledger.spent == 0
+  expect history.cut_off == request and history.ledger.held == [query] and history.ledger.spent == 0
+}
+
+test "an older ledger's requests have no timeout" {
+  history = history_of(`{"sent":{"position":1,"text":"count","cost":30}}` + "\n")
+  expect history.cut_off == Request { ..request, timeout: 0s }
 }
 
 test "a ledger is read back however much it has spent" {
@@ -49,7 +55,7 @@ test "a ledger is read back however much it has spent" {
 test "a torn last line is cut off" {
   size = each(0..=answered.size)
   torn = each(answered[..size], "{"\u{0}".repeat(size + 1)}{answered[size..]}\n")
-  expect history_of("{sent}\n{torn}").was_cut_off
+  expect history_of("{sent}\n{torn}").cut_off == request
   expect io.read_text(path) == "{sent}\n"
 }
 
@@ -68,7 +74,7 @@ test "any other damage is refused, and left as it is" {
 }
 
 test "what a run has read survives a power cut, even if the last run never synced it" {
-  save_all([:sent(query)])
+  save_all([:sent(request)])
   add_without_sync("{answered}\n")
   expect open("book").1.ledger.spent == 30
 

@@ -1,7 +1,8 @@
 // Takes a query through its tries: reserve the cost, wait for a turn, write it down, send, settle.
 import backoff
+import format { Flat }
 import tasks
-import ./journal { Ending, History, Journal, endings_in, shows }
+import ./journal { Ending, History, Journal, Request, endings_in, shows }
 import ./ledger { Ledger }
 import ./pacer { MaxRequests, Pacer, WindowLength }
 import ./queries { Micros, Query }
@@ -57,12 +58,14 @@ pub fn Sender.new(
   proved require history.is_of(journal.entries), server.timeout() == limits.timeout
   claim if succeeds { result.limits == limits }
 
-  // A request that was cut off is saved as one that may be charged, and has a whole timeout left.
+  // A request that was cut off is saved as one that may be charged, and has a whole timeout left:
+  // its own or this run's, whichever is longer.
   spec found = old journal.entries
   claim if succeeds {
-    if found.last() is some(:sent(_)) {
+    if found.last() is some(:sent(request)) {
       any Clock.now() returned at {
-        ending = Ending { outcome: :maybe_charged, at, grace: limits.timeout, wait: 0s }
+        grace = max(request.timeout, limits.timeout)
+        ending = Ending { outcome: :maybe_charged, at, grace, wait: 0s }
         result.journal.entries == found + [:ended(ending)]
       }
     } else {
@@ -79,8 +82,9 @@ pub fn Sender.new(
   }
 
   var endings = history.endings
-  if history.was_cut_off {
-    ending = Ending { outcome: :maybe_charged, at: Clock.now(), grace: limits.timeout, wait: 0s }
+  if history.cut_off is some(request) {
+    grace = max(request.timeout, limits.timeout)
+    ending = Ending { outcome: :maybe_charged, at: Clock.now(), grace, wait: 0s }
     journal.save(:ended(ending))
     endings.push(ending)
   }
@@ -174,7 +178,7 @@ spec fn requested_wait(reply: Reply, window: Duration) -> Duration {
 
 fn Sender.try_once(edit self, query: Query) -> Reply {
   // At most one request is sent, and only if the budget covers it on top of all that may have been
-  // charged, the pacer allows it, and it's on disk.
+  // charged, the pacer allows it, and it's on disk with its timeout.
   claim Server.ask.calls.size <= 1
   claim before Server.ask(_, sent) {
     extra = if (old @ledger).held.has(sent) { 0 } else { sent.cost }
@@ -189,7 +193,11 @@ fn Sender.try_once(edit self, query: Query) -> Reply {
       and Clock.monotonic returned now
   }
 
-  claim before Server.ask(_, sent) { Journal.save(entry: :sent(sent)) returned _ }
+  claim before Server.ask(asked, sent) {
+    any Journal.save(_, entry) returned _ {
+      entry is :sent(request) and request.query.value == sent and asked.timeout() == request.timeout
+    }
+  }
 
   // The pacer counts each request once.
   claim @pacer.ends.size == old @pacer.ends.size + Server.ask.calls.size
@@ -239,7 +247,7 @@ fn Sender.try_once(edit self, query: Query) -> Reply {
   }
 
   wait_for_turn(@pacer)
-  @journal.save(:sent(query)) catch e {
+  @journal.save(:sent(Request { query: Flat(query), timeout: @limits.timeout })) catch e {
     @ledger.settle(charge, :had_no_effect)
     fail e
   }
