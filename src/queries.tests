@@ -10,6 +10,12 @@ expect parse("").is_empty()
 expect parse("9223372036854775807 count")[0].cost == Int.max_value()
 expect parse("# costs\n5 \n") fails BadLine { line_number: 2, mistake: :no_text }
 
+test "what looks blank is blank, whichever spaces it has" {
+  space = each("\u{feff}", "\u{a0}", "\u{200b}", "\u{3000}")
+  expect parse("1\t{space}") fails BadLine { line_number: 1, mistake: :no_text }
+  expect parse("1 count\n{space}\n2 sum age") == parse("1 count\n2 sum age")
+}
+
 test "a cost that isn't a whole number of micro-units is refused" {
   cost = each("0.25", "-1", "+1", "1e3", "1,000", "9223372036854775808", "sum", "5é")
   expect parse("1 count\n{cost} count") fails BadLine { line_number: 2, mistake: :bad_cost }
