@@ -39,13 +39,13 @@ pub fn parse(file: Str) -> List<Query> {
   var queries = List<Query>()
   for index, whole_line in file.trim_prefix("\u{feff}").lines() {
     line = whole_line.trim()
-    if line.is_empty() or line.starts_with("#") { continue }
+    if line.is_blank() or line.starts_with("#") { continue }
 
     line_number = index + 1
     cost_end = line.find_in(blanks) else line.size
     cost = parse_cost(line[..cost_end]) else fail BadLine { line_number, mistake: :bad_cost }
     text = line[cost_end..].trim()
-    if text.is_empty() { fail BadLine { line_number, mistake: :no_text } }
+    if text.is_blank() { fail BadLine { line_number, mistake: :no_text } }
     queries.push(Query { position: queries.size + 1, text, cost })
   }
 
