@@ -6,7 +6,10 @@
 - **What does a query cost if no try at it is ever answered?** The server may have charged it. It isn't in the total, which is of answered queries alone, but its cost is held back from the remaining budget until a reply settles it.
 - **What if the file is edited between runs?** A query that moves gets a new key, and would be charged again. So a file is refused unless every answered query is still in its place.
 - **Can the limit always be kept?** Only if a request reaches the server within its run's `--timeout` or never, and nobody else uses the same allowance. Time between runs is measured by this machine's clock, so setting it forward shortens a wait that's left from an earlier run.
-- **Can every wait be kept?** Not if the run is killed, or the ledger can't be written, between the reply and its entry. The next run then only holds off for `--timeout`. Nor if the reply breaks off in its headers, which are then all lost. The status is then acted on alone.
+- **Can every wait be kept?** Not if the run is killed, or the ledger can't be written, between the reply and its entry. The next run then only holds off for `--timeout`. Nor if the reply breaks off in its headers, which are then all lost. The status is then acted on alone. To be safer, a run could hold off for a whole window after any request with no saved reply, though a wait can be longer still.
+- **Should a wait have an upper limit?** It has none, and nor has the number of waits. So one mistaken `Retry-After`, such as a Unix time, stops every run on that ledger for years, until its `wait_ms` is edited by hand. An option could let the analyst skip a saved wait.
+- **May a query that's in doubt be replaced, and asked again later?** It may. It then has a new position and key, so the server can charge for it twice, and both costs count against the budget. Refusing the replacement would prevent that, but a query that's never answered would then block the file for good.
+- **Does a ledger belong to one server?** It doesn't record the address, so that the server can move. So a run with another server's `--server` prints the first one's answers and counts their costs, with no warning.
 
 ## Rules that must always hold
 1. I'm charged once for a query, however many times it's sent: the ledger's total is the sum of the costs of the answered queries.
@@ -16,13 +19,12 @@
 5. Queries go out in file order, and each one's ledger entry is on disk before the next is sent, so a crash loses no spending.
 
 ## Other rules
-- A position counts queries, so blank lines and lines that begin with # can be added anywhere. Spaces around a query aren't part of its text.
+- A position counts queries, so blank lines and lines that begin with # can be added anywhere. ASCII spaces around a query aren't part of its text. A line ends at LF or CR LF, and not at a CR alone.
 - The text is sent as it is. Whether it's a valid count or sum is for the server to say.
 - A cost may be 0. One bad line stops the run before anything is sent.
 - The run stops at the first query that's over budget or refused, even if a later one would go through.
-- A query that may have been charged can be removed or replaced, and its cost then stays held. A file that gives it another cost, or moves it down, is refused. Once its replacement has been answered, asking it again is a new query, with a new charge.
+- A query that may have been charged can be removed or replaced, and its cost then stays held. A file that gives it another cost, or moves it down, is refused. The same text anywhere further down counts as a move, even if it was always there.
 - The ledger doesn't keep the budget or the limit, so each run's options apply to all that was sent before.
 - A request counts toward the limit from when it ends. If it has no answer and may have been charged, as after any 5xx, that's the end of its timeout, and nothing is sent until then, even if the server asked for a shorter wait. One that was cut off by a kill is given a whole timeout from the start of the next run: its own or that run's, whichever is longer.
 - Tries are at least 1 s apart, which doubles with each failure up to a minute. A 429 with no `Retry-After` that can be read is a wait of one window. If a response has several, the longest is kept.
-- A wait that the server asks for has no upper limit, and nor has the number of them.
 - A torn last line in the ledger is dropped. Any other line that can't be read, or is out of order, stops the run and is left as it is.

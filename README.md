@@ -52,7 +52,7 @@ Only the first 64 KiB of a body is read. `Retry-After` is honored on any respons
 - The ledger's total is the sum of the costs of the answered queries, each counted once and in file order. A query that's in doubt has its cost held once.
 - A query is only sent if `--budget` covers it on top of all that the ledger has as spent or held. The ledger allows the next query whenever the budget does cover it.
 - The ledger has just the answers and holds that its saved entries show, when a run starts and after every try. By those entries, a query that may have been charged stays answered or held unless the server says that it has no charge. Reading the file's lines as entries is only tested.
-- A request is only taken to have charged nothing if it never left, or got a 4xx other than 408 or 409. Only a 200 is taken as an answer. Reading a response's body is only tested.
+- A request is only taken to have charged nothing if it never left, or got a 4xx other than 408 or 409. Only a 200 is taken as an answer. Reading a response's body, and so whether it says that there's no charge, is only tested.
 - Each row has its answer's query, cost and value, and its `total_spent` is the sum of the costs up to that row, so the latest is the ledger's total. That's of the cells given to the CSV writer. The printed text, and that each row is printed once, are only tested.
 
 **Queries**
