@@ -46,7 +46,7 @@ const first_two_rows = report.header + "1,count,30,5.5,30\n2,count,30,5.5,60\n"
 const all_rows = first_two_rows + "3,sum age,40,7.5,100\n"
 
 fn with_queries(file: Str, scene: fn()) {
-  _ = peer_address("noise")
+  for name in ["noise", "trial"] { _ = peer_address(name) }
   scenarios.run(main, autostart: false, files: [("queries", file)], scene)
 }
 
@@ -277,6 +277,38 @@ test "a server that can't be reached costs nothing" {
     run = run_command(arguments())
     expect run.exit_code == 4
     expect run.stderr.ends_with("answered 0 of 3, and spent 0 of 100 micro-units\n")
+  })
+}
+
+// ## One server for each ledger
+
+fn at_peer(name: Str, more: Str = "") -> Text {
+  arguments(more: more).replace(peer_address("noise"), peer_address(name))
+}
+
+test "a trial server's answers aren't printed as the real one's" {
+  with_queries("30 count\n30 count\n", () => {
+    expect run_command(at_peer("trial")).exit_code == 0
+
+    write_file("queries", three_queries)
+    real = run_command(arguments())
+    expect real.exit_code == 2 and real.stdout == "" and Peers.arrivals.size == 2
+  })
+}
+
+test "another server can't release a cost that's held" {
+  with_queries("60 count\n", () => {
+    set_peer("noise", :slow(15s))
+    expect run_command(arguments(more: "--tries 1")).exit_code == 4
+
+    refusal = Behavior { response: :status(400), body: `{"already_charged":false}` }
+    set_peer_behavior("trial", refusal, optional: true)
+    mistake = run_command(at_peer("trial"))
+
+    set_peer("noise", :ok)
+    write_file("queries", "60 sum x\n")
+    expect run_command(arguments()).exit_code == 1 and Peers.total() == 60
+    expect mistake.exit_code == 2
   })
 }
 
