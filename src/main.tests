@@ -8,8 +8,12 @@ import server/scenarios {
 
 with scenarios
 
-// `charges` has the cost that each key was charged.
-shared type NoisyServer { charges: Map<Text, Int> = Map(), arrivals: List<MonotonicTime> = [] }
+// `charges` has the cost that each key was charged, and `charged_at` the peers that charged any.
+shared type NoisyServer {
+  charges: Map<Text, Int> = Map(),
+  charged_at: Set<Text> = Set(),
+  arrivals: List<MonotonicTime> = [],
+}
 
 NoisyServer is Peers {
   fn respond(edit self, request: PeerRequest) -> FakeResponse {
@@ -27,6 +31,7 @@ NoisyServer is Peers {
     was_charged = @charges.has(key)
     expect not was_charged or @charges[key] == request.int_at("cost")
     @charges[key] = request.int_at("cost")
+    @charged_at.add(request.peer)
     expect @total() <= 100  // No test has a larger budget.
     FakeResponse { body: "\{\"answer\":{query.size}.5,\"already_charged\":{was_charged}}" }
   }
@@ -337,10 +342,10 @@ table response_for(trouble: Trouble) -> scenarios.PeerResponse {
 }
 
 // Returns what was printed.
-fn Attempt.make(self) -> Text {
+fn Attempt.make(self, peer: Str = "noise") -> Text {
   write_file("queries", @file.text)
-  set_peer("noise", response_for(@trouble), optional: true)
-  run_until(@finish, arguments(more: "--tries 2"))
+  set_peer(peer, response_for(@trouble), optional: true)
+  run_until(@finish, at_peer(peer, "--tries 2"))
 }
 
 fn run_until(finish: Finish, command: Str) -> Text {
@@ -382,6 +387,31 @@ test "the rules hold through edits, kills and power cuts" (attempts: Attempts) {
       answer => Peers.charges.get(answer.query.key()) == answer.query.cost
     )
     expect accounts.spent <= Peers.total() <= accounts.spent + accounts.held_total() <= 100
+  })
+}
+
+type Peer = noise | trial
+type Visits = List<(Peer, Attempt)> where it.size <= 5
+
+test "once a server has charged, no other gets a request or has its answers printed" (
+  visits: Visits,
+) {
+  set_time_limit(120s)
+  with_queries("", () => {
+    for (peer, attempt) in visits {
+      is_mistake = Peers.charged_at.any(name => name != peer.name)
+      saved = read_file("book/ledger.jsonl")
+      arrivals = Peers.arrivals.size
+
+      output = attempt.make(peer.name)
+      wait(10s)  // Whatever is still on its way arrives.
+      if is_mistake {
+        expect output == "" and Peers.arrivals.size == arrivals
+        expect read_file("book/ledger.jsonl") == saved
+      }
+    }
+
+    expect Peers.charged_at.size <= 1
   })
 }
 
