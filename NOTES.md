@@ -9,7 +9,6 @@
 - **Can every wait be kept?** Not if the run is killed, or the ledger can't be written, between the reply and its entry. The next run then only holds off for `--timeout`. Nor if the reply breaks off in its headers, which are then all lost. The status is then acted on alone. To be safer, a run could hold off for a whole window after any request with no saved reply, though a wait can be longer still.
 - **Should a wait have an upper limit?** It has none, and nor has the number of waits. So one mistaken `Retry-After`, such as a Unix time, stops every run on that ledger for years, until its `wait_ms` is edited by hand. An option could let the analyst skip a saved wait.
 - **May a query that's in doubt be replaced, and asked again later?** It may. It then has a new position and key, so the server can charge for it twice, and both costs count against the budget. Refusing the replacement would prevent that, but a query that's never answered would then block the file for good.
-- **Does a ledger belong to one server?** It doesn't record the address, so that the server can move. So a run with another server's `--server` prints the first one's answers and counts their costs, with no warning.
 
 ## Rules that must always hold
 1. I'm charged once for a query, however many times it's sent: the ledger's total is the sum of the costs of the answered queries.
@@ -17,6 +16,7 @@
 3. No query is sent that costs more than what remains of my budget, counting what the server may have charged without my hearing of it.
 4. No window of the server's length holds more of my requests than its limit, and nothing is sent during a wait that it asked for.
 5. Queries go out in file order, and each one's ledger entry is on disk before the next is sent, so a crash loses no spending.
+6. Nothing is sent to a server, and no answer is printed, from a ledger that has answers or holds and belongs to another address.
 
 ## Other rules
 - A position counts queries, so blank lines and lines that begin with # can be added anywhere. ASCII spaces around a query aren't part of its text. A line ends at LF or CR LF, and not at a CR alone.
@@ -25,6 +25,8 @@
 - The run stops at the first query that's over budget or refused, even if a later one would go through.
 - A query that may have been charged can be removed or replaced, and its cost then stays held. A file that gives it another cost, or moves it down, is refused. The same text anywhere further down counts as a move, even if it was always there.
 - The ledger doesn't keep the budget or the limit, so each run's options apply to all that was sent before.
+- An address is checked before the file is compared with the ledger. A hold of cost 0 ties a ledger to its server as any other does.
+- Waits and the count of requests belong to the ledger, so they also carry over when one with nothing answered or held takes another address.
 - A request counts toward the limit from when it ends. If it has no answer and may have been charged, as after any 5xx, that's the end of its timeout, and nothing is sent until then, even if the server asked for a shorter wait. One that was cut off by a kill is given a whole timeout from the start of the next run: its own or that run's, whichever is longer.
 - Tries are at least 1 s apart, which doubles with each failure up to a minute. A 429 with no `Retry-After` that can be read is a wait of one window. If a response has several, the longest is kept.
 - A torn last line in the ledger is dropped. Any other line that can't be read, or is out of order, stops the run and is left as it is.

@@ -26,11 +26,17 @@ Spending is recorded in the `--ledger` folder. Keep one folder and one file for 
 
 `--timeout` (10s) limits each request, and `--tries` (5) is how often a query may fail before the run stops.
 
+## One server for each ledger
+A run that passes its opening checks leaves the ledger belonging to its `--server`, even if it has nothing to send. Once a query is answered or held, a run with another address is refused. Until then any address is accepted, and a ledger from before addresses were saved accepts any address once.
+
+**Only addresses are compared.** The program can't tell if another server has taken over an address, or if two addresses lead to one server. An address is a scheme, a host, a port and a path. The case of the scheme and host, a default port and a closing slash are ignored. Anything from a `?` on is sent, but is no part of the address and isn't saved.
+
+## Exit codes
 | Exit code | Meaning |
 |-|-|
 | 0 | Every query is answered |
 | 1 | The budget can't cover the next query |
-| 2 | An option, the file or the ledger is wrong, or another run is using the ledger |
+| 2 | An option, the file or the ledger is wrong, the ledger belongs to another server, or another run is using it |
 | 3 | The server refused a query, or can't be used, as with a bad certificate |
 | 4 | A query ran out of tries, so run again later |
 | 5 | The ledger or the output couldn't be written |

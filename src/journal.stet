@@ -1,12 +1,14 @@
-// The ledger on disk: a line of JSON before each request, and another once it has ended.
+// The ledger on disk: a line of JSON before each request, and another once it has ended. Between
+// requests, a line may say which server the ledger belongs to from then on.
 import format { Flat }
 import io
 import json { Json }
 import time
+import ./address { Address }
 import ./ledger { Answer, Ledger, Outcome }
 import ./queries { Query }
 
-pub type Entry = sent(Request) | ended(Ending)
+pub type Entry = sent(Request) | ended(Ending) | server(Address)
 
 pub Entry is Json { is_saved = true }
 
@@ -22,7 +24,8 @@ pub data Ending { outcome: Outcome, at: Moment, grace: time.Milliseconds, wait: 
 pub Ending is Json { grace as "grace_ms", wait as "wait_ms" }
 
 // What earlier runs did. `cut_off` is the request that the last of them stopped during, if any.
-pub data History { ledger: Ledger, endings: List<Ending>, cut_off: Request? }
+// `address` is the server's, which a new ledger doesn't have yet, and nor do older ones.
+pub data History { ledger: Ledger, endings: List<Ending>, cut_off: Request?, address: Address? }
 
 pub data Damaged { line_number: Int }
 
@@ -113,33 +116,45 @@ fn read_entries(contents: [u8]) -> List<Entry> {
 pub fn replay(entries: [Entry]) -> History {
   claim if succeeds { result.is_of(entries) }
 
-  var accounts = Ledger.new(), endings = List<Ending>()
-  for index in 0..entries.size by 2 {
-    spec done = entries[..index]
+  var history = History { ledger: Ledger.new(), endings: [], cut_off: none, address: none }
+  var index = 0
+  while index < entries.size {
+    invariant 0 <= index <= entries.size and history.is_of(entries[..index])
+    invariant index == entries.size or history.cut_off is none
 
-    invariant shows(done, accounts) and endings == endings_in(done)
-    invariant (done.last() is some(:sent(_))) == (done.size % 2 == 1)
+    match entries[index] {
+      :sent(request) => {
+        outcome: Outcome = match entries.get(index + 1) {
+          some(:ended(ending)) => {
+            history.endings.push(ending)
+            ending.outcome
+          }
+          some(_) => fail Damaged { line_number: index + 2 }
+          none => {
+            history.cut_off = request
+            :maybe_charged
+          }
+        }
 
-    :sent(request) = entries[index] else fail Damaged { line_number: index + 1 }
-    outcome: Outcome = match entries.get(index + 1) {
-      some(:ended(ending)) => {
-        endings.push(ending)
-        ending.outcome
+        // What has been sent counts, whatever the budget is now.
+        charge = history.ledger.reserve(
+          request.query.value,
+          Int.max_value(),
+        ) catch ledger.Refusal(_) {
+          fail Damaged { line_number: index + 1 }
+        }
+
+        history.ledger.settle(charge, outcome)
+        if history.cut_off is none { index += 1 }
       }
-      some(:sent(_)) => fail Damaged { line_number: index + 2 }
-      none => :maybe_charged
+      :ended(_) => fail Damaged { line_number: index + 1 }
+      :server(address) => history.address = address
     }
 
-    // What has been sent counts, whatever the budget is now.
-    charge = accounts.reserve(request.query.value, Int.max_value()) catch ledger.Refusal(_) {
-      fail Damaged { line_number: index + 1 }
-    }
-
-    accounts.settle(charge, outcome)
+    index += 1
   }
 
-  cut_off = if entries.last() is some(:sent(request)) { request } else { none }
-  History { ledger: accounts, endings, cut_off }
+  history
 }
 
 // ## What the entries show, in terms that owe nothing to the ledger's own methods
@@ -182,6 +197,12 @@ pub spec fn endings_in(entries: [Entry]) -> [Ending] {
   if last is :ended(ending) { earlier + [ending] } else { earlier }
 }
 
+// The server that was named last.
+pub spec fn address_in(entries: [Entry]) -> Address? {
+  last = entries.last() else return none
+  if last is :server(address) { address } else { address_in(entries[..entries.size - 1]) }
+}
+
 // The ledger has just the answers and the holds that the entries show.
 pub spec fn shows(entries: [Entry], accounts: Ledger) -> Bool {
   accounts.answers == answers_in(entries)
@@ -191,6 +212,7 @@ pub spec fn shows(entries: [Entry], accounts: Ledger) -> Bool {
 pub spec fn History.is_of(self, entries: [Entry]) -> Bool {
   shows(entries, @ledger)
     and @endings == endings_in(entries)
+    and @address == address_in(entries)
     and @cut_off == if entries.last() is some(:sent(request)) { request } else { none }
 }
 

@@ -6,6 +6,7 @@ const path = "book/ledger.jsonl"
 const query = Query { position: 1, text: "count", cost: 30 }
 const request = Request { query: Flat(query), timeout: 5s }
 const sent = `{"sent":{"position":1,"text":"count","cost":30,"timeout_ms":5000}}`
+const server = `{"server":"http://noise"}`
 
 const answered = `{"ended":{"outcome":{"answered":"4.5"},"at":"1970-01-01T00:00:00.000Z","grace_ms":0,"wait_ms":2000}}`
 
@@ -46,6 +47,13 @@ test "an older ledger's requests have no timeout" {
   expect history.cut_off == Request { ..request, timeout: 0s }
 }
 
+test "a ledger belongs to the last server that it names" {
+  expect history_of("{sent}\n{answered}\n").address is none
+
+  history = history_of("{server.replace("noise", "trial")}\n{sent}\n{answered}\n{server}\n")
+  expect history.address == Address("http://noise") and history.ledger.spent == 30
+}
+
 test "a ledger is read back however much it has spent" {
   most = Int.max_value()
   history = history_of("{sent.replace("30", "{most}")}\n{answered}\n")
@@ -65,6 +73,9 @@ test "any other damage is refused, and left as it is" {
     ("\n{sent}\n", 1),
     ("{answered}\n", 1),
     ("{sent}\n{sent}\n", 2),
+    ("{sent}\n{server}\n{answered}\n", 2),
+    ("{server}\n{answered}\n", 2),
+    ("{server}\n{sent}\n{answered}\n{answered}\n", 4),
     ("{sent}\n\{\"unknown\":1}\n", 2),
     ("{sent}\n{answered}\n{sent}\n{answered}\n", 3),
     ("{sent.replace("30", "-30")}\n", 1),

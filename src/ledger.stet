@@ -39,6 +39,8 @@ pub fn Ledger.new() -> Ledger {
   Ledger {}
 }
 
+pub fn Ledger.is_empty(self) -> Bool { @answers.is_empty() and @held.is_empty() }
+
 pub fn Ledger.held_total(self) -> Int { @held.sum(query => query.cost) }
 
 // Returns what's left of the budget for this query, which is negative if the budget is overspent.

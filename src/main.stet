@@ -21,6 +21,9 @@ claim never uses server.Server.ask except [Sender.try_once]
 claim never uses files except [files.read, journal.open, journal.Journal.save]
 claim never uses journal.Journal.save except [Sender.new, Sender.try_once]
 
+// No run gets a sender without the opening checks.
+claim never uses Sender.new except [start]
+
 // Sends queued queries to a noisy-answer server, within its request limit and your budget.
 data Options {
   file: cli.File,              // a line for each query: its cost in micro-units, and then its text
@@ -77,6 +80,13 @@ fn start(options: Options, queue: [Query]) -> Sender {
       and Ledger.first_conflict(history.ledger, queue) returned none
   }
 
+  // Answers and holds are never taken to another server.
+  claim before Sender.new(remote, _, _, history) {
+    if history.address is some(saved) and saved != remote.address {
+      history.ledger.answers.is_empty() and history.ledger.held.is_empty()
+    }
+  }
+
   url = settings.parse_url(options.server.setting())
     else fail cannot_start("--server has to be an http or https URL")
   remote = server.at(url, options.timeout) catch e { fail cannot_start("--server: {e}") }
@@ -87,6 +97,10 @@ fn start(options: Options, queue: [Query]) -> Sender {
       io.Error(cause) => "can't open the ledger: {cause}"
       journal.Damaged(damage) => "the ledger is damaged at line {damage.line_number}"
     })
+  }
+
+  if history.address is some(saved) and saved != remote.address and not history.ledger.is_empty() {
+    fail cannot_start("the ledger belongs to {Text(saved)}, and not to {Text(remote.address)}")
   }
 
   if history.ledger.first_conflict(queue) is some(sent) {
@@ -156,6 +170,9 @@ fn report_failure(failure: Failure) -> u8 {
 }
 
 fn run(options: Options) -> u8 {
+  // Nothing is printed from a ledger until it has passed the opening checks.
+  claim before io.write_stdout(_) { start returned _ }
+
   queue = read_queue(options.file.path())
   var sending = start(options, queue), exit_code: u8 = 0
   send_queue(edit sending, queue, options.budget) catch failure {

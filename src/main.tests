@@ -305,6 +305,7 @@ test "another server can't release a cost that's held" {
   with_queries("60 count\n", () => {
     set_peer("noise", :slow(15s))
     expect run_command(arguments(more: "--tries 1")).exit_code == 4
+    wait(10s)  // The server charges after the run has given up.
 
     refusal = Behavior { response: :status(400), body: `{"already_charged":false}` }
     set_peer_behavior("trial", refusal, optional: true)
@@ -314,6 +315,60 @@ test "another server can't release a cost that's held" {
     write_file("queries", "60 sum x\n")
     expect run_command(arguments()).exit_code == 1 and Peers.total() == 60
     expect mistake.exit_code == 2
+  })
+}
+
+test "a held query ties the ledger to its server, even if it's free or a kill cut it off" {
+  with_queries("0 count\n", () => {
+    set_peer("noise", :slow(5s))
+    kill_after(1s, arguments())
+    expect run_command(at_peer("trial")).exit_code == 2
+  })
+}
+
+test "with nothing answered or held any address is accepted, and the requests still count" {
+  with_queries("30 sum nothing\n", () => {
+    for _ in 0..2 { expect run_command(at_peer("trial")).exit_code == 3 }
+
+    write_file("queries", "30 count\n")
+    expect run_command(arguments()).exit_code == 0 and Peers.kept_to_limit()
+    expect run_command(at_peer("trial")).exit_code == 2
+  })
+}
+
+// A ledger with one request, from before ledgers had addresses.
+fn write_older_ledger(cost: Int, outcome: Str, wait_ms: Int = 0) {
+  sent = "\"position\":1,\"text\":\"count\",\"cost\":{cost},\"timeout_ms\":500"
+  ended = "\"outcome\":{outcome},\"at\":\"{Clock.now()}\",\"grace_ms\":0,\"wait_ms\":{wait_ms}"
+  write_file("book/ledger.jsonl", "\{\"sent\":\{{sent}}}\n\{\"ended\":\{{ended}}}\n")
+}
+
+fn run_at(url: Str, more: Str = "") -> CommandResult {
+  run_command(
+    "queries --server {url} --ledger book --budget 100 --limit 10 --window 60s --tries 1 {more}"
+  )
+}
+
+const older_answer = CommandResult {
+  stdout: report.header + "1,count,5,41.5,5\n",
+  stderr: "paced: answered 1 of 1, and spent 5 of 100 micro-units\n",
+}
+
+test "an older ledger accepts any address once, and no key is saved or shown" {
+  with_queries("5 count\n", () => {
+    write_older_ledger(5, `{"answered":"41.5"}`)
+    expect run_at("http://localhost:9/trial?key=abc") == older_answer
+    saved = read_file("book/ledger.jsonl") else panic("there's no ledger")
+    expect not saved.contains("abc")
+
+    expect run_at("http://localhost:9/real?key=abc") == CommandResult {
+      exit_code: 2,
+      stderr: "paced: the ledger belongs to http://localhost:9/trial, and not to http://localhost:9/real\n",
+    }
+
+    expect run_at(each("http://localhost:9/trial", "HTTP://LOCALHOST:9/trial/?key=abc"))
+      == older_answer
+    expect read_file("book/ledger.jsonl") == saved
   })
 }
 

@@ -2,7 +2,8 @@
 import backoff
 import format { Flat }
 import tasks
-import ./journal { Ending, History, Journal, Request, endings_in, shows }
+import ./address { Address }
+import ./journal { Ending, Entry, History, Journal, Request, address_in, endings_in, shows }
 import ./ledger { Ledger }
 import ./pacer { MaxRequests, Pacer, WindowLength }
 import ./queries { Micros, Query }
@@ -38,6 +39,9 @@ pub type Sender {
   // The budget is checked against just what the saved entries show, in this run as in the next.
   claim shows(@journal.entries, @ledger)
 
+  // The saved ledger belongs to the server that the requests go to.
+  claim address_in(@journal.entries) == @server.address
+
   // The limits stay as they were given, and no request, pause or entry is forgotten.
   claim every method {
     @limits == old @limits
@@ -48,7 +52,7 @@ pub type Sender {
       and @journal.entries[..old @journal.entries.size] == old @journal.entries
   }
 
-// Carries on from where earlier runs stopped.
+// Carries on from where earlier runs stopped, and leaves the ledger belonging to this server.
 pub fn Sender.new(
   take server: Server,
   limits: Limits,
@@ -56,20 +60,23 @@ pub fn Sender.new(
   history: History,
 ) -> Sender {
   proved require history.is_of(journal.entries), server.timeout() == limits.timeout
-  claim if succeeds { result.limits == limits }
+  claim if succeeds {
+    result.limits == limits and result.server.address == old server.address
+  }
 
   // A request that was cut off is saved as one that may be charged, and has a whole timeout left:
   // its own or this run's, whichever is longer.
   spec found = old journal.entries
+  spec added = opening_entries(found, old server.address)
   claim if succeeds {
     if found.last() is some(:sent(request)) {
       any Clock.now() returned at {
         grace = max(request.timeout, limits.timeout)
         ending = Ending { outcome: :maybe_charged, at, grace, wait: 0s }
-        result.journal.entries == found + [:ended(ending)]
+        result.journal.entries == found + [:ended(ending)] + added
       }
     } else {
-      result.journal.entries == found
+      result.journal.entries == found + added
     }
   }
 
@@ -89,8 +96,15 @@ pub fn Sender.new(
     endings.push(ending)
   }
 
+  if history.address != server.address { journal.save(:server(server.address)) }
+
   pacer = resumed_pacer(limits, endings, Clock.now(), Clock.monotonic())
   Sender { ledger: history.ledger, journal, pacer, server, limits }
+}
+
+// What a run adds to the entries that it found, before it sends anything.
+spec fn opening_entries(found: [Entry], address: Address) -> [Entry] {
+  if address_in(found) == address { [] } else { [:server(address)] }
 }
 
 // The pacer counts the latest requests, as many as a window can hold, and keeps to their waits.

@@ -195,9 +195,9 @@ test "a query's ledger entry is on disk before the next request is sent" {
   run = play(queue_costing([1, 2, 3]), [:answer, :charge_in_silence])
   expect run.ledger.spent == 6 and Http.send.calls.size == 4
 
-  // Each earlier request has its two lines, and this one has its first.
+  // The server has its line, each earlier request has its two, and this one has its first.
   expect before Http.send(_, _, _) {
-    FileControl.append.calls.size == 2 * Http.send.calls.size + 1
+    FileControl.append.calls.size == 1 + 2 * Http.send.calls.size + 1
   }
 
   expect before Http.send(_, _, _) {

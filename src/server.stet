@@ -2,16 +2,17 @@
 import json { Json }
 import time
 import web
+import ./address { Address }
 import ./ledger { Outcome }
 import ./queries { Micros, Query }
 
-pub type Server { api: web.Client }
+pub type Server { api: web.Client, pub readonly address: Address }
 
 // The client has no `retry`, since every try has to go through the ledger and the pacer.
 pub fn at(url: Url, timeout: Duration) -> Server {
   claim if succeeds { result.timeout() == timeout }
 
-  Server { api: web.Client { site: web.site(url), timeout } }
+  Server { api: web.Client { site: web.site(url), timeout }, address: address.of(url) }
 }
 
 pub spec fn Server.timeout(self) -> Duration? { @api.timeout }
