@@ -16,7 +16,7 @@
 3. No query is sent that costs more than what remains of my budget, counting what the server may have charged without my hearing of it.
 4. No window of the server's length holds more of my requests than its limit, and nothing is sent during a wait that it asked for.
 5. Queries go out in file order, and each one's ledger entry is on disk before the next is sent, so a crash loses no spending.
-6. Nothing is sent to a server, and no answer is printed, from a ledger that has answers or holds and belongs to another address.
+6. Nothing is sent to a server, and no answer is printed, from a ledger that has answers or holds and belongs to another address, unless I say that the server has moved.
 
 ## Other rules
 - A position counts queries, so blank lines and lines that begin with # can be added anywhere. ASCII spaces around a query aren't part of its text. A line ends at LF or CR LF, and not at a CR alone.

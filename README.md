@@ -29,6 +29,8 @@ Spending is recorded in the `--ledger` folder. Keep one folder and one file for 
 ## One server for each ledger
 A run that passes its opening checks leaves the ledger belonging to its `--server`, even if it has nothing to send. Once a query is answered or held, a run with another address is refused. Until then any address is accepted, and a ledger from before addresses were saved accepts any address once.
 
+If it's the same server at a new address, pass `--moved`. Answers, holds, keys, waits and the count of requests all carry over, and later runs need the new address.
+
 **Only addresses are compared.** The program can't tell if another server has taken over an address, or if two addresses lead to one server. An address is a scheme, a host, a port and a path. The case of the scheme and host, a default port and a closing slash are ignored. Anything from a `?` on is sent, but is no part of the address and isn't saved.
 
 ## Exit codes

@@ -34,6 +34,7 @@ data Options {
   window: pacer.WindowLength,  // the length of the server's window, such as 60s
   timeout: Timeout = 10s,      // how long to wait for each reply
   tries: sender.Tries = 5,     // stop when a query has failed this many times
+  moved: Bool,                 // this is the ledger's own server, at a new address
 }
 
 Options is cli.Cli {
@@ -80,10 +81,10 @@ fn start(options: Options, queue: [Query]) -> Sender {
       and Ledger.first_conflict(history.ledger, queue) returned none
   }
 
-  // Answers and holds are never taken to another server.
+  // Answers and holds are never taken to another address, unless the server has moved.
   claim before Sender.new(remote, _, _, history) {
     if history.address is some(saved) and saved != remote.address {
-      history.ledger.answers.is_empty() and history.ledger.held.is_empty()
+      options.moved or (history.ledger.answers.is_empty() and history.ledger.held.is_empty())
     }
   }
 
@@ -99,8 +100,11 @@ fn start(options: Options, queue: [Query]) -> Sender {
     })
   }
 
-  if history.address is some(saved) and saved != remote.address and not history.ledger.is_empty() {
-    fail cannot_start("the ledger belongs to {Text(saved)}, and not to {Text(remote.address)}")
+  takes_any_address = options.moved or history.ledger.is_empty()
+  if history.address is some(saved) and saved != remote.address and not takes_any_address {
+    fail cannot_start(
+      "the ledger belongs to {Text(saved)}, so pass --moved only if {Text(remote.address)} is the same server"
+    )
   }
 
   if history.ledger.first_conflict(queue) is some(sent) {

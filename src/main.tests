@@ -363,11 +363,61 @@ test "an older ledger accepts any address once, and no key is saved or shown" {
 
     expect run_at("http://localhost:9/real?key=abc") == CommandResult {
       exit_code: 2,
-      stderr: "paced: the ledger belongs to http://localhost:9/trial, and not to http://localhost:9/real\n",
+      stderr: "paced: the ledger belongs to http://localhost:9/trial, so pass --moved only if http://localhost:9/real is the same server\n",
     }
 
     expect run_at(each("http://localhost:9/trial", "HTTP://LOCALHOST:9/trial/?key=abc"))
       == older_answer
+    expect read_file("book/ledger.jsonl") == saved
+  })
+}
+
+test "after --moved the new address is needed, and saying it again does nothing" {
+  with_queries("5 count\n", () => {
+    write_older_ledger(5, `{"answered":"41.5"}`)
+    expect run_at("http://localhost:9/trial") == older_answer
+    expect run_at("http://localhost:9/real", "--moved") == older_answer
+    saved = read_file("book/ledger.jsonl")
+
+    back = run_at("http://localhost:9/trial")
+    expect back.exit_code == 2 and back.stdout == "" and back.stderr.contains("/real")
+    expect run_at("http://localhost:9/real", each("", "--moved")) == older_answer
+    expect read_file("book/ledger.jsonl") == saved
+  })
+}
+
+// Both peers lead to one fake server, which has the same keys at either address.
+test "answers, holds, keys and the count of requests move with the server" {
+  with_queries(three_queries, () => {
+    expect run_command(at_peer("trial").replace("--budget 100", "--budget 30")).exit_code == 1
+    set_peer("trial", :slow(5s))
+    kill_after(1s, at_peer("trial"))
+
+    moved = run_command(arguments(more: "--moved"))
+    expect moved.exit_code == 0 and moved.stdout == all_rows
+    expect moved.stderr.contains("query 2 had already been charged")
+    expect Peers.arrivals.size == 4 and Peers.total() == 100 and Peers.kept_to_limit()
+  })
+}
+
+test "a wait moves with the server" {
+  with_queries("30 count\n", () => {
+    write_older_ledger(30, `"maybe_charged"`, wait_ms: 300_000)
+    kill_after(100s, at_peer("trial"))
+
+    moved = start_command(arguments(more: "--moved"))
+    expect moved.wait_for_exit(199s) is none and Peers.arrivals.is_empty()
+    expect moved.wait_for_exit(2s) == 0
+  })
+}
+
+test "a run that exits 2 moves nothing" {
+  with_queries("30 count\n", () => {
+    expect run_command(arguments()).exit_code == 0
+    saved = read_file("book/ledger.jsonl")
+
+    write_file("queries", each("5 sum age\n", "oops\n"))
+    expect run_command(at_peer("trial", "--moved")).exit_code == 2
     expect read_file("book/ledger.jsonl") == saved
   })
 }
