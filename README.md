@@ -33,6 +33,9 @@ If it's the same server at a new address, pass `--moved`. Answers, holds, keys, 
 
 **Only addresses are compared.** The program can't tell if another server has taken over an address, or if two addresses lead to one server. An address is a scheme, a host, a port and a path. The case of the scheme and host, a default port and a closing slash are ignored. Anything from a `?` on is sent, but is no part of the address and isn't saved.
 
+## A mistaken wait
+A wait that the server asks for is kept from run to run, however long it is. If it was a mistake, such as a Unix time in `Retry-After`, stop the run and start one with `--forget-wait`. That drops every wait that was asked of earlier runs, for good. Their requests still count toward `--limit`, one that may be on its way still gets its time to arrive, and any new wait is kept. It may be given with `--moved`.
+
 ## Exit codes
 | Exit code | Meaning |
 |-|-|

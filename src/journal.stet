@@ -1,5 +1,6 @@
 // The ledger on disk: a line of JSON before each request, and another once it has ended. Between
-// requests, a line may say which server the ledger belongs to from then on.
+// requests, a line may say which server the ledger belongs to from then on, or that the waits so
+// far are forgotten.
 import format { Flat }
 import io
 import json { Json }
@@ -8,7 +9,7 @@ import ./address { Address }
 import ./ledger { Answer, Ledger, Outcome }
 import ./queries { Query }
 
-pub type Entry = sent(Request) | ended(Ending) | server(Address)
+pub type Entry = sent(Request) | ended(Ending) | server(Address) | forgot_waits(at: Moment)
 
 pub Entry is Json { is_saved = true }
 
@@ -25,7 +26,13 @@ pub Ending is Json { grace as "grace_ms", wait as "wait_ms" }
 
 // What earlier runs did. `cut_off` is the request that the last of them stopped during, if any.
 // `address` is the server's, which a new ledger doesn't have yet, and nor do older ones.
-pub data History { ledger: Ledger, endings: List<Ending>, cut_off: Request?, address: Address? }
+pub data History {
+  ledger: Ledger,
+  endings: List<Ending> = [],
+  forgotten: Size = 0,  // The waits of this many endings, from the first, have been forgotten.
+  cut_off: Request? = none,
+  address: Address? = none,
+}
 
 pub data Damaged { line_number: Int }
 
@@ -116,8 +123,7 @@ fn read_entries(contents: [u8]) -> List<Entry> {
 pub fn replay(entries: [Entry]) -> History {
   claim if succeeds { result.is_of(entries) }
 
-  var history = History { ledger: Ledger.new(), endings: [], cut_off: none, address: none }
-  var index = 0
+  var history = History { ledger: Ledger.new() }, index = 0
   while index < entries.size {
     invariant 0 <= index <= entries.size and history.is_of(entries[..index])
     invariant index == entries.size or history.cut_off is none
@@ -149,6 +155,7 @@ pub fn replay(entries: [Entry]) -> History {
       }
       :ended(_) => fail Damaged { line_number: index + 1 }
       :server(address) => history.address = address
+      :forgot_waits(_) => history.forgotten = history.endings.size
     }
 
     index += 1
@@ -197,6 +204,15 @@ pub spec fn endings_in(entries: [Entry]) -> [Ending] {
   if last is :ended(ending) { earlier + [ending] } else { earlier }
 }
 
+// How many endings came before the last time that waits were forgotten.
+pub spec fn forgotten_in(entries: [Entry]) -> Int {
+  claim 0 <= result <= endings_in(entries).size
+
+  last = entries.last() else return 0
+  earlier = entries[..entries.size - 1]
+  if last is :forgot_waits(_) { endings_in(earlier).size } else { forgotten_in(earlier) }
+}
+
 // The server that was named last.
 pub spec fn address_in(entries: [Entry]) -> Address? {
   last = entries.last() else return none
@@ -212,6 +228,7 @@ pub spec fn shows(entries: [Entry], accounts: Ledger) -> Bool {
 pub spec fn History.is_of(self, entries: [Entry]) -> Bool {
   shows(entries, @ledger)
     and @endings == endings_in(entries)
+    and @forgotten == forgotten_in(entries)
     and @address == address_in(entries)
     and @cut_off == if entries.last() is some(:sent(request)) { request } else { none }
 }

@@ -54,6 +54,14 @@ test "a ledger belongs to the last server that it names" {
   expect history.address == Address("http://noise") and history.ledger.spent == 30
 }
 
+test "forgetting covers the waits before it, and loses no request" {
+  forgot = `{"forgot_waits":"1970-01-01T00:00:01.000Z"}`
+  busy = answered.replace(`{"answered":"4.5"}`, `"had_no_effect"`)
+  history = history_of("{sent}\n{busy}\n{forgot}\n{sent}\n{answered}\n")
+  expect history.forgotten == 1 and history.endings.size == 2 and history.ledger.spent == 30
+  expect history_of("{sent}\n{forgot}\n") fails Damaged { line_number: 2 }
+}
+
 test "a ledger is read back however much it has spent" {
   most = Int.max_value()
   history = history_of("{sent.replace("30", "{most}")}\n{answered}\n")

@@ -35,6 +35,7 @@ data Options {
   timeout: Timeout = 10s,      // how long to wait for each reply
   tries: sender.Tries = 5,     // stop when a query has failed this many times
   moved: Bool,                 // this is the ledger's own server, at a new address
+  forget_wait: Bool,           // drop every wait that the server asked of earlier runs
 }
 
 Options is cli.Cli {
@@ -73,16 +74,17 @@ fn start(options: Options, queue: [Query]) -> Sender {
   proved require every index, query in queue { query.position == index + 1 }
 
   // The sender keeps to the analyst's options, and only starts on a file that fits the ledger.
-  claim before Sender.new(_, limits, _, history) {
+  claim before Sender.new(_, limits, _, history, forget_wait) {
     limits.budget == options.budget
       and limits.max_requests == options.limit
       and limits.window == options.window
       and limits.timeout == options.timeout
+      and forget_wait == options.forget_wait
       and Ledger.first_conflict(history.ledger, queue) returned none
   }
 
   // Answers and holds are never taken to another address, unless the server has moved.
-  claim before Sender.new(remote, _, _, history) {
+  claim before Sender.new(remote, _, _, history, _) {
     if history.address is some(saved) and saved != remote.address {
       options.moved or (history.ledger.answers.is_empty() and history.ledger.held.is_empty())
     }
@@ -121,7 +123,9 @@ fn start(options: Options, queue: [Query]) -> Sender {
     tries: options.tries,
   }
 
-  Sender.new(remote, limits, file, history) catch e { fail cannot_write_ledger(e) }
+  Sender.new(remote, limits, file, history, options.forget_wait) catch e {
+    fail cannot_write_ledger(e)
+  }
 }
 
 fn print(text: Str) {

@@ -422,6 +422,109 @@ test "a run that exits 2 moves nothing" {
   })
 }
 
+// ## Forgetting a wait
+
+const mistaken_wait_ms = 1_000_000_000_000
+
+fn ask_to_wait(response: scenarios.PeerResponse, seconds: Str) {
+  set_peer_behavior("noise", Behavior { response, headers: [("retry-after", seconds)] })
+}
+
+test "a wait that's forgotten stays forgotten, and forgetting again does nothing" {
+  with_queries("5 count\n", () => {
+    write_older_ledger(5, `"had_no_effect"`, mistaken_wait_ms)
+    set_peer("noise", :down)
+    for (path, more) in [("", "--forget-wait"), ("/other", ""), ("", "--forget-wait")] {
+      run = run_at(peer_address("noise") + path, more)
+      expect run.exit_code == 4 and run.stdout == report.header
+    }
+
+    expect read_file("book/ledger.jsonl")?.count("forgot_waits") == 1
+  })
+}
+
+test "a run with nothing to send forgets a wait too, however long" {
+  with_queries("30 count\n", () => {
+    ask_to_wait(:ok, each("1800000000", "99999999999999999999999"))
+    expect run_command(arguments()).exit_code == 0
+    expect run_command(arguments(more: "--forget-wait")).exit_code == 0
+
+    write_file("queries", "30 count\n30 count\n")
+    expect start_command(arguments()).wait_for_exit(1s) == 0
+  })
+}
+
+test "forgetting a wait that has passed does nothing" {
+  with_queries("30 count\n", () => {
+    ask_to_wait(:ok, "300")
+    expect run_command(arguments()).exit_code == 0
+    saved = read_file("book/ledger.jsonl")
+
+    wait(300s)
+    expect run_command(arguments(more: "--forget-wait")).exit_code == 0
+    expect read_file("book/ledger.jsonl") == saved
+  })
+}
+
+test "a request whose wait is forgotten still counts toward the limit" {
+  with_queries("30 count\n", () => {
+    ask_to_wait(:status(429), "999999999")
+    kill_after(10s, one_at_a_time())
+
+    set_peer_behavior("noise", Behavior {})
+    second = start_command(one_at_a_time("--forget-wait"))
+    expect second.wait_for_exit(49s) is none and Peers.arrivals.is_empty()
+    expect second.wait_for_exit(2s) == 0
+  })
+}
+
+test "a request whose wait is forgotten still gets its time to arrive" {
+  with_queries("30 count\n", () => {
+    ask_to_wait(:status(502), "999999999")
+    expect run_command(arguments(more: "--tries 1 --timeout 30s")).exit_code == 4
+
+    set_peer_behavior("noise", Behavior {})
+    second = start_command(arguments(more: "--forget-wait"))
+    expect second.wait_for_exit(29s) is none and Peers.arrivals.is_empty()
+    expect second.wait_for_exit(2s) == 0
+  })
+}
+
+test "a wait that's asked of the run that forgets is kept, in that run and the next" {
+  with_queries("30 count\n", () => {
+    write_older_ledger(30, `"had_no_effect"`, mistaken_wait_ms)
+    ask_to_wait(:status(429), "300")
+    kill_after(100s, arguments(more: "--forget-wait"))
+
+    set_peer_behavior("noise", Behavior {})
+    second = start_command(arguments())
+    expect second.wait_for_exit(199s) is none and Peers.arrivals.is_empty()
+    expect second.wait_for_exit(2s) == 0
+  })
+}
+
+test "a cost stays held when the server moves and its wait is forgotten" {
+  with_queries("60 sum x\n", () => {
+    write_older_ledger(60, `"maybe_charged"`, mistaken_wait_ms)
+    run = run_at("http://localhost:9/real", "--moved --forget-wait")
+    expect run.exit_code == 1 and run.stdout == report.header
+    expect run.stderr.contains("40 remaining")
+  })
+}
+
+test "a run that exits 2 forgets nothing" {
+  with_queries("30 count\n", () => {
+    ask_to_wait(:ok, "300")
+    expect run_command(arguments()).exit_code == 0
+    saved = read_file("book/ledger.jsonl")
+
+    expect run_command(at_peer("trial", "--forget-wait")).exit_code == 2
+    write_file("queries", "5 sum age\n")
+    expect run_command(arguments(more: "--forget-wait")).exit_code == 2
+    expect read_file("book/ledger.jsonl") == saved
+  })
+}
+
 // ## Many runs on one ledger
 
 table QueryFile | text: Str {

@@ -2,8 +2,9 @@
 import backoff
 import format { Flat }
 import tasks
-import ./address { Address }
-import ./journal { Ending, Entry, History, Journal, Request, address_in, endings_in, shows }
+import ./journal {
+  Ending, Entry, History, Journal, Request, address_in, endings_in, forgotten_in, shows,
+}
 import ./ledger { Ledger }
 import ./pacer { MaxRequests, Pacer, WindowLength }
 import ./queries { Micros, Query }
@@ -58,37 +59,45 @@ pub fn Sender.new(
   limits: Limits,
   take journal: Journal,
   history: History,
+  forget_wait: Bool = false,
 ) -> Sender {
   proved require history.is_of(journal.entries), server.timeout() == limits.timeout
   claim if succeeds {
     result.limits == limits and result.server.address == old server.address
   }
 
-  // A request that was cut off is saved as one that may be charged, and has a whole timeout left:
-  // its own or this run's, whichever is longer.
+  // What's spent and held stays as it was, and a wait is only forgotten if the caller says so.
   spec found = old journal.entries
-  spec added = opening_entries(found, old server.address)
+  claim if succeeds { result.ledger == history.ledger }
+  claim before Journal.save(_, entry) { forget_wait or entry is not :forgot_waits(_) }
+  claim if succeeds and not forget_wait {
+    forgotten_in(result.journal.entries) == forgotten_in(found)
+  }
+
+  // No entry is lost, and no request is added. One that was cut off is saved as one that may be
+  // charged, and has a whole timeout left: its own or this run's, whichever is longer.
   claim if succeeds {
     if found.last() is some(:sent(request)) {
       any Clock.now() returned at {
         grace = max(request.timeout, limits.timeout)
         ending = Ending { outcome: :maybe_charged, at, grace, wait: 0s }
-        result.journal.entries == found + [:ended(ending)] + added
+        adds_no_request(result.journal.entries, found + [:ended(ending)])
       }
     } else {
-      result.journal.entries == found + added
+      adds_no_request(result.journal.entries, found)
     }
   }
 
   claim if succeeds {
     any Clock.now() returned wall_now {
       any Clock.monotonic() returned now {
-        carries_over(result.pacer, endings_in(result.journal.entries), wall_now, now)
+        saved = result.journal.entries
+        carries_over(result.pacer, endings_in(saved), forgotten_in(saved), wall_now, now)
       }
     }
   }
 
-  var endings = history.endings
+  var endings = history.endings, forgotten = history.forgotten
   if history.cut_off is some(request) {
     grace = max(request.timeout, limits.timeout)
     ending = Ending { outcome: :maybe_charged, at: Clock.now(), grace, wait: 0s }
@@ -98,44 +107,65 @@ pub fn Sender.new(
 
   if history.address != server.address { journal.save(:server(server.address)) }
 
-  pacer = resumed_pacer(limits, endings, Clock.now(), Clock.monotonic())
+  at = Clock.now()
+  if forget_wait and endings[forgotten..].any(ending => age_of(ending, at) < ending.wait) {
+    journal.save(:forgot_waits(at))
+    forgotten = endings.size
+  }
+
+  pacer = resumed_pacer(limits, endings, forgotten, Clock.now(), Clock.monotonic())
   Sender { ledger: history.ledger, journal, pacer, server, limits }
 }
 
-// What a run adds to the entries that it found, before it sends anything.
-spec fn opening_entries(found: [Entry], address: Address) -> [Entry] {
-  if address_in(found) == address { [] } else { [:server(address)] }
+// The entries are the earlier ones, and then only changes of address and forgotten waits.
+spec fn adds_no_request(entries: [Entry], earlier: [Entry]) -> Bool {
+  entries.size >= earlier.size
+    and entries[..earlier.size] == earlier
+    and every index in earlier.size..entries.size {
+      entries[index] is :server(_) | :forgot_waits(_)
+    }
 }
 
-// The pacer counts the latest requests, as many as a window can hold, and keeps to their waits.
-// `wall_now` and `now` are one time on the two clocks.
+// A saved time is in the future if the clock was set back.
+fn age_of(ending: Ending, wall_now: Moment) -> Duration { max(wall_now - ending.at, 0s) }
+
+// The pacer counts the latest requests, as many as a window can hold, and keeps to those of their
+// waits that aren't forgotten. `wall_now` and `now` are one time on the two clocks.
 spec fn carries_over(
   pacer: Pacer,
   endings: [Ending],
+  forgotten: Int,
   wall_now: Moment,
   now: MonotonicTime,
 ) -> Bool {
-  latest = endings[max(endings.size - pacer.limit.n, 0)..]
+  first = max(endings.size - pacer.limit.n, 0)
+  latest = endings[first..]
   pacer.ends.size == latest.size and every index, ending in latest {
     ended = now + (min(ending.at, wall_now) - wall_now)
     ended + ending.grace <= pacer.ends[index] <= pacer.paused_until
-      and ended + ending.wait <= pacer.paused_until
+      and (first + index < forgotten or ended + ending.wait <= pacer.paused_until)
   }
 }
 
 // The server doesn't forget earlier runs' requests, or the wait that it last asked for.
-fn resumed_pacer(limits: Limits, endings: [Ending], wall_now: Moment, now: MonotonicTime) -> Pacer {
+fn resumed_pacer(
+  limits: Limits,
+  endings: [Ending],
+  forgotten: Size,
+  wall_now: Moment,
+  now: MonotonicTime,
+) -> Pacer {
   claim result.limit.n == limits.max_requests and result.limit.per == limits.window
-  claim carries_over(result, endings, wall_now, now)
+  claim carries_over(result, endings, forgotten, wall_now, now)
 
   var pacer = Pacer.new(limits.max_requests, limits.window)
-  latest = endings.last_items(limits.max_requests)
-  for index, ending in latest {
-    invariant carries_over(pacer, latest[..index], wall_now, now)
+  first = max(endings.size - limits.max_requests, 0)
+  for index, ending in endings[first..] {
+    invariant carries_over(pacer, endings[first..][..index], forgotten - first, wall_now, now)
 
-    // A saved time is in the future if the clock was set back.
-    ended = now - max(wall_now - ending.at, 0s)
-    pacer.count(ended + ending.grace, ended + ending.wait)
+    ended = now - age_of(ending, wall_now)
+    wait = if first + index < forgotten { 0s } else { ending.wait }
+    pacer.count(ended + ending.grace, ended + wait)
   }
 
   pacer
