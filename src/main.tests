@@ -9,10 +9,13 @@ import server/scenarios {
 with scenarios
 
 // `charges` has the cost that each key was charged, and `charged_at` the peers that charged any.
+// Each answer asks for `wait`, and `paused_until` is when the last of those ends.
 shared type NoisyServer {
   charges: Map<Text, Int> = Map(),
   charged_at: Set<Text> = Set(),
   arrivals: List<MonotonicTime> = [],
+  wait: Duration? = none,
+  paused_until: MonotonicTime = MonotonicTime.distant_past(),
 }
 
 NoisyServer is Peers {
@@ -33,7 +36,12 @@ NoisyServer is Peers {
     @charges[key] = request.int_at("cost")
     @charged_at.add(request.peer)
     expect @total() <= 100  // No test has a larger budget.
-    FakeResponse { body: "\{\"answer\":{query.size}.5,\"already_charged\":{was_charged}}" }
+
+    expect Clock.monotonic() >= @paused_until
+    body = "\{\"answer\":{query.size}.5,\"already_charged\":{was_charged}}"
+    pause = @wait else return FakeResponse { body }
+    @paused_until = Clock.monotonic() + pause
+    FakeResponse { body, headers: [("retry-after", "{pause.seconds()}")] }
   }
 }
 
@@ -620,6 +628,54 @@ test "once a server has charged, no other gets a request or has its answers prin
     }
 
     expect Peers.charged_at.size <= 1
+  })
+}
+
+type Tens = Int where 0 <= it <= 12
+data Choice { peer: Peer, moved: Bool, forget_wait: Bool, wait: Tens, length: Tens }
+type Choices = List<Choice> where it.size <= 6
+
+// When the server will next take a request.
+fn NoisyServer.next_turn(self) -> MonotonicTime {
+  if @arrivals.size < 2 { return @paused_until }
+  max(@paused_until, @arrivals[@arrivals.size - 2] + 60s)
+}
+
+// The fake server itself checks that nothing comes during a wait.
+test "each mix of addresses and options is refused, waits or sends as it should" (
+  choices: Choices,
+) {
+  set_time_limit(120s)
+  with_queries("1 count\n".repeat(100), () => {
+    var owner: Peer? = none
+    for choice in choices {
+      is_refused = owner is some(peer) and peer != choice.peer and not choice.moved
+      if not is_refused {
+        owner = choice.peer
+        if choice.forget_wait { Peers.paused_until = MonotonicTime.distant_past() }
+      }
+
+      Peers.wait = 10s * choice.wait
+      arrivals = Peers.arrivals.size
+      moved = if choice.moved { "--moved" } else { "" }
+      forget_wait = if choice.forget_wait { "--forget-wait" } else { "" }
+      process = start_command(at_peer(choice.peer.name, "{moved} {forget_wait}"))
+
+      // With the odd second, no kill comes between a reply and its entry, where a wait can be lost.
+      exit_code = process.wait_for_exit(10s * choice.length + 1s)
+      process.signal(:kill)
+      _ = process.wait_for_exit(1s)
+
+      if is_refused {
+        expect exit_code == 2 and process.stdout() == "" and Peers.arrivals.size == arrivals
+      } else {
+        expect exit_code is none and Peers.next_turn() > Clock.monotonic()
+        expect process.stdout().lines().size == 1 + Peers.arrivals.size
+      }
+    }
+
+    accounts = saved_ledger()
+    expect Peers.kept_to_limit() and accounts.spent == Peers.total() and accounts.held.is_empty()
   })
 }
 

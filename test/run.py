@@ -25,6 +25,8 @@ class NoisyServer(http.server.BaseHTTPRequestHandler):
         move = moves.pop(0) if moves else "answer"
         if move == "ask to wait":
             return self.reply(429, {}, retry_after=2)
+        if move == "ask to wait for years":
+            return self.reply(400, {}, retry_after=1_800_000_000)
 
         was_charged = key in charges
         charges[key] = question["cost"]
@@ -48,10 +50,11 @@ class NoisyServer(http.server.BaseHTTPRequestHandler):
         pass
 
 
-def command(name, queries, options):
+def command(name, queries, options, path=""):
     with open(f"{name}.txt", "w") as file:
         file.writelines(f"{cost} {text}\n" for cost, text in queries)
-    return [os.environ["PROGRAM"], f"{name}.txt", "--server", os.environ["URL"], "--ledger", name, *options.split()]
+    url = os.environ["URL"] + path
+    return [os.environ["PROGRAM"], f"{name}.txt", "--server", url, "--ledger", name, *options.split()]
 
 
 def check_run(arguments, exit_code, answered):
@@ -84,6 +87,23 @@ def test_bad_day():
     assert times[4] - times[3] >= 2, times
 
 
+def test_moved_during_a_mistaken_wait():
+    queries = [(10, "count"), (20, "sum pay"), (30, "sum age")]
+    options = "--budget 100 --limit 10 --window 1s"
+    moves.extend(["answer", "ask to wait for years"])
+    check_run(command("moved", queries, options, "/old?key=hush"), 3, queries[:1])
+
+    arguments = command("moved", queries[:2], f"{options} --forget-wait", "/new?key=hush")
+    refused = subprocess.run(arguments, capture_output=True, text=True, timeout=60)
+    assert refused.returncode == 2 and refused.stdout == "" and len(arrivals) == 2, refused
+    assert all(word in refused.stderr for word in ["/old", "/new", "--moved"]), refused
+
+    check_run([*arguments, "--moved"], 0, queries[:2])
+    check_run(command("moved", queries, options, "/new/"), 0, queries)
+    with open("moved/ledger.jsonl") as ledger:
+        assert "hush" not in ledger.read() + refused.stderr
+
+
 def test_long_file():
     count = 1000
     queries = [(7, f"count where id = {n}") for n in range(count)]
@@ -95,7 +115,7 @@ def test_long_file():
 
 server = http.server.ThreadingHTTPServer(("127.0.0.1", int(os.environ["PORT"])), NoisyServer)
 threading.Thread(target=server.serve_forever, daemon=True).start()
-for test in [test_bad_day, test_long_file]:
+for test in [test_bad_day, test_moved_during_a_mistaken_wait, test_long_file]:
     arrivals.clear()
     charges.clear()
     test()
