@@ -70,13 +70,19 @@ Only the first 64 KiB of a body is read. `Retry-After` is honored on any respons
 - A query's key depends only on its text and its position, and different positions give different keys. Every request carries its query's key, text and cost, and the HTTP client is told not to repeat it.
 - Each answer is recorded for the file's query in that place. Sending only starts if every answered query is still in its place, and none that's in doubt, in a place with no answer yet, has been repriced or moved down. That check refuses no other file.
 
+**The server**
+- If a ledger has answers or holds and belongs to another address, nothing is sent and no answer is printed without `--moved`. Working out an address from `--server`, and so which spellings are the same, is only tested.
+- Before anything is sent or any answer printed, the ledger's saved entries name the run's address, and they do for the rest of the run.
+- Neither `--moved` nor `--forget-wait` changes what's spent or held, or removes a saved request.
+
 **The limit**
 - A request is only sent once the pacer, which has `--limit` and `--window`, allows it at a time read from the clock. The pacer allows none during a pause.
 - A request that the pacer allows takes no window over the limit, provided that each request it has counted reached the server by the time that it was counted from.
 - Each request is counted from no sooner than its reply, or than the end of its timeout if it may have been charged without an answer. Nothing is sent until then, or until the wait that was read from its reply has passed, counted from that reply.
-- That wait, and the time left to arrive, are saved. A run's pacer starts with the last `--limit` saved requests and their waits, and gives one that was cut off at least the whole timeout that it was sent with.
+- That wait, and the time left to arrive, are saved. A run's pacer starts with the last `--limit` saved requests and those of their waits that haven't been forgotten, and gives one that was cut off at least the whole timeout that it was sent with.
+- A wait is only forgotten as a run with `--forget-wait` starts. Its request is still counted, and keeps its time to arrive.
 
-These four are proved separately, and of the clocks' readings. That they add up to the limit at a real server rests on the conditions in NOTES.md, and is only tested.
+These five are proved separately, and of the clocks' readings. That they add up to the limit at a real server rests on the limits in NOTES.md, and is only tested.
 
 **The disk**
 - A request is written to the ledger's file, and synced, before it's sent, and its outcome before its try returns.
@@ -88,6 +94,7 @@ The program stops with a panic if it's about to send any query but the first una
 
 ## What's only tested
 - Reading the query file, the ledger's file, and a response's body and `Retry-After`. Also the names in a request's JSON, and that different texts have different keys.
-- That the program gets on with its work: it retries, waits no longer than it has to, and accepts the ledger that it wrote.
+- That the program gets on with its work: it retries, waits no longer than it has to, and accepts the ledger that it wrote. So also that it accepts an address when it should, and that `--forget-wait` does end a wait.
+- That a run which exits 2 changes neither the address nor a wait, and that nothing from a `?` on is saved or shown in the refusal.
 - What's printed, and the exit codes.
 - Recovery from kills, power cuts, disk faults and lost replies, files that are edited between those, and two runs at once. These are simulated, and test/run.py tries the built program against a real socket.

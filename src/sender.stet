@@ -43,9 +43,11 @@ pub type Sender {
   // The saved ledger belongs to the server that the requests go to.
   claim address_in(@journal.entries) == @server.address
 
-  // The limits stay as they were given, and no request, pause or entry is forgotten.
+  // The limits and the server stay as they were given, and no request, pause or entry is forgotten.
   claim every method {
     @limits == old @limits
+      and @server.address == old @server.address
+      and forgotten_in(@journal.entries) == forgotten_in(old @journal.entries)
       and @pacer.paused_until >= old @pacer.paused_until
       and @pacer.ends.size >= old @pacer.ends.size
       and @pacer.ends[..old @pacer.ends.size] == old @pacer.ends
