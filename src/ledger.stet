@@ -68,6 +68,7 @@ pub fn Ledger.reserve(edit self, query: Query, budget: Micros) -> Charge {
     @held == if result.was_held { old @held } else { old @held + [query] }
   }
 
+  claim every other: Query { other == query or @held.has(other) == (old @held).has(other) }
   claim if fails { @held == old @held }
   claim @answers == old @answers
 
@@ -98,6 +99,11 @@ pub fn Ledger.settle(edit self, take charge: Charge, outcome: Outcome) {
     @held == old @held
   } else {
     @held == (old @held).filter(other => other != settled)
+  }
+
+  // No other query's hold is touched.
+  claim every other: Query {
+    other == settled or @held.has(other) == (old @held).has(other)
   }
 
   Charge { query, was_held } = take charge

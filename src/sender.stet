@@ -3,7 +3,8 @@ import backoff
 import format { Flat }
 import tasks
 import ./journal {
-  Ending, Entry, History, Journal, Request, address_in, endings_in, forgotten_in, shows,
+  Ending, Entry, History, Journal, Request, address_in, endings_in, forgotten_in, is_in_doubt,
+  shows,
 }
 import ./ledger { Ledger }
 import ./pacer { MaxRequests, Pacer, WindowLength }
@@ -307,6 +308,16 @@ fn Sender.try_once(edit self, query: Query) -> Reply {
   @journal.save(:ended(Ending { outcome: reply.outcome, at: Clock.now(), grace, wait })) catch e {
     @ledger.settle(charge, :maybe_charged)  // That's how the next run will find it.
     fail e
+  }
+
+  // The request's two entries only bear on whether its own query is in doubt.
+  prove every other: Query {
+    is_in_doubt(@journal.entries, other)
+      == if other != query or reply.outcome is :had_no_effect {
+        is_in_doubt(old @journal.entries, other)
+      } else {
+        reply.outcome is :maybe_charged
+      }
   }
 
   @ledger.settle(charge, reply.outcome)
