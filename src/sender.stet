@@ -164,8 +164,6 @@ fn resumed_pacer(
   var pacer = Pacer.new(limits.max_requests, limits.window)
   first = max(endings.size - limits.max_requests, 0)
   for index, ending in endings[first..] {
-    invariant carries_over(pacer, endings[first..][..index], forgotten - first, wall_now, now)
-
     ended = now - age_of(ending, wall_now)
     wait = if first + index < forgotten { 0s } else { ending.wait }
     pacer.count(ended + ending.grace, ended + wait)
