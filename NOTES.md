@@ -1,5 +1,8 @@
 # Notes
 
+## Open question
+- Should a plan's time include the pacer's slack? With a `--limit` over 64, a real run counts requests that are close together from the last of them, so each window can take up to a 64th longer than the limit needs. A plan gives the time "at best", by the limit itself, and leaves that out.
+
 ## Rules that must always hold
 1. I'm charged once for a query, however many times it's sent: the ledger's total is the sum of the costs of the answered queries.
 2. Every try at a query has the same key, and queries at different positions have different keys.
@@ -8,6 +11,8 @@
 5. Queries go out in file order, and each one's ledger entry is on disk before the next is sent, so a crash loses no spending.
 6. Nothing is sent to a server, and no answer is printed, from a ledger that has answers or holds and belongs to another address, unless I say that the server has moved.
 7. Neither `--moved` nor `--forget-wait` changes what's spent or held, or lets a window hold more requests than its limit.
+8. A plan sends nothing and changes nothing on disk.
+9. A real run with a plan's file, options and ledger, whose server answers every request, sends just the queries marked `yes`, and has the plan's totals and exit code.
 
 ## Other rules
 - The server's protocol is the one in README.md, and has no sign-in.
@@ -29,8 +34,12 @@
 - `--forget-wait` drops, for good, every wait that the server asked of earlier runs, including the window that stands in for a 429's missing `Retry-After`. Earlier requests still count toward the limit, and one that may be on its way still gets its time to arrive. With no wait left by this machine's clock, it does nothing.
 - A run that exits 2 changes neither the address nor a wait.
 - A torn last line in the ledger is dropped. Any other line that can't be read, or is out of order, stops the run and is left as it is.
+- A plan can't tell a request that another run has on its way from one that a kill cut off. Both are `held`, and get a whole timeout from now.
+- A plan's time rounds half a second up. A plan that can't print still ends with its summary.
+- A plan says "no ledger yet" if the folder is missing, or has no ledger.jsonl.
 
 ### Limits
+- A plan doesn't check that the ledger could be created or written, or that it's free. A real run can still be refused for those.
 - The request limit is only kept if a request reaches the server within its run's `--timeout` or never, and nobody else uses the same allowance.
 - Time between runs is measured by this machine's clock, so setting it forward shortens a wait that's left from an earlier run.
 - A wait is lost if the run is killed, or the ledger can't be written, between the reply and its entry. The next run then only holds off for `--timeout`.
