@@ -55,6 +55,8 @@ pub fn Journal.save(edit self, entry: Entry) {
 
 fn line_for(entry: Entry) -> Text { "{json.encode(entry)}\n" }
 
+fn path_in(folder: Path) -> Path { "{folder}/ledger.jsonl" }
+
 // Creates the folder if it's missing. Fails with `busy` if another run has it open.
 pub fn open(folder: Path) -> (Journal, History) {
   // The history is that of every entry in the file, and only a torn end is cut off.
@@ -76,7 +78,7 @@ pub fn open(folder: Path) -> (Journal, History) {
   }
 
   io.make_folders(folder)
-  var log = io.open_appender("{folder}/ledger.jsonl", wait: 0s)
+  var log = io.open_appender(path_in(folder), wait: 0s)
   contents = log.file.read_all()
   whole = without_torn_end(contents)
   entries = read_entries(whole)
@@ -85,6 +87,25 @@ pub fn open(folder: Path) -> (Journal, History) {
   log.cut_to(whole.size)
   log.sync()  // The last run may have been killed between a write and its sync.
   (Journal { log, entries: proof_only(entries) }, history)
+}
+
+// Returns what `open` would find, or none if there's no ledger yet. It takes no lock, so it neither
+// waits for a run nor keeps one out. A path that can't be a ledger's fails as it does in `open`.
+pub fn peek(folder: Path) -> History? {
+  is_broken_link = io.stat(folder) is none and io.stat_no_follow(folder) is not none
+  if is_broken_link { fail io.error(folder, :missing) }
+
+  file = io.open(path_in(folder)) catch e {
+    match e.reason {
+      :missing => return none
+      :not_folder => fail io.error(folder, :not_folder)
+      else => fail e
+    }
+  }
+
+  // Reading a pipe would wait for its writer.
+  if file.stat().kind is not :file | :folder { fail file.error(:not_file) }
+  replay(read_entries(without_torn_end(file.read_all())))
 }
 
 // Each line is synced before the next is written, so a crash can tear only the last. Nothing was

@@ -89,6 +89,7 @@ test "any other damage is refused, and left as it is" {
     ("{sent.replace("30", "-30")}\n", 1),
   )
   expect history_of(contents) fails Damaged { line_number }
+  expect peek("book") fails Damaged { line_number }
   expect io.read_text(path) == contents
 }
 
@@ -104,6 +105,28 @@ test "what a run has read survives a power cut, even if the last run never synce
 test "a ledger that's open can't be opened again" {
   _first = open("book")
   expect open("book") fails io.Error { reason: :busy, .. }
+}
+
+test "a peek finds what opening would, and leaves a torn last line where it is" {
+  contents = "{server}\n{sent}\n{answered[..each(0..=answered.size)]}{each("", "\n")}"
+  io.make_folders("book")
+  io.save(path, contents)
+
+  found = peek("book")
+  expect io.read_text(path) == contents and found == open("book").1
+}
+
+test "a peek makes no ledger and no folder" {
+  expect peek("book") is none and not io.exists("book")
+
+  io.make_folders("book")
+  expect peek("book") is none and not io.exists(path)
+}
+
+test "a ledger that's open can be peeked at" {
+  var (journal, _) = open("book")
+  journal.save(:sent(request))
+  expect peek("book")?.cut_off == request
 }
 
 test "any entries read back as they were written" (entries: List<Entry>) {
