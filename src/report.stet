@@ -1,6 +1,7 @@
-// What the analyst reads: the answers as CSV, and a summary of the spending.
+// What the analyst reads: the answers or a plan as CSV, and a summary of the spending.
 import csv
 import ./ledger { Ledger }
+import ./plan { Plan }
 import ./queries { Micros }
 
 pub const header = "position,query,cost,answer,total_spent\n"
@@ -44,6 +45,30 @@ pub fn summary(accounts: Ledger, query_count: Int, budget: Micros) -> LogLine {
   "{spending}, with {accounts.held_total()} more held for what the server may have charged"
 }
 
+pub const plan_header = "position,query,cost,state,will_send,total_spent,remaining,repeats\n"
+
+pub fn plan_rows(planned: Plan) -> Text {
+  var writer = csv.Writer.for_programs(',', line_ending: :lf)
+  for row in planned.rows {
+    writer.write_row([
+      "{row.query.position}",
+      row.query.text,
+      "{row.query.cost}",
+      row.state.name,
+      if row.will_send { "yes" } else { "no" },
+      "{row.total_spent}",
+      "{row.remaining}",
+      if row.repeats is some(position) { "{position}" } else { "" },
+    ])
+  }
+
+  for query in planned.dropped {
+    writer.write_row(["{query.position}", query.text, "{query.cost}", "dropped", "no", "", "", ""])
+  }
+
+  writer.take_text()
+}
+
 test "a row has the answer beside its query, and the total so far" {
   var accounts = Ledger.new()
   for index, (text, cost, value) in [
@@ -69,4 +94,14 @@ test "the summary adds up all that's held" {
   expect "{summary(accounts, 1, 100)}".ends_with(
     "with 15 more held for what the server may have charged"
   )
+}
+
+test "a plan has a row for each query in the file, and then for each that was dropped" {
+  var accounts = Ledger.new()
+  charge = accounts.reserve(queries.Query { position: 1, text: `sum "a", b`, cost: 5 }, 100)
+  accounts.settle(charge, :maybe_charged)
+
+  planned = plan.of(accounts, queries.parse("10 count\n7 count"), 20)
+  expect plan_rows(planned).lines()
+    == ["1,count,10,new,yes,10,5,", "2,count,7,new,no,17,-2,1", `1,"sum ""a"", b",5,dropped,no,,,`]
 }
