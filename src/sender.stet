@@ -102,8 +102,7 @@ pub fn Sender.new(
 
   var endings = history.endings, forgotten = history.forgotten
   if history.cut_off is some(request) {
-    grace = max(request.timeout, limits.timeout)
-    ending = Ending { outcome: :maybe_charged, at: Clock.now(), grace, wait: 0s }
+    ending = cut_off_ending(request, limits.timeout, Clock.now())
     journal.save(:ended(ending))
     endings.push(ending)
   }
@@ -118,6 +117,10 @@ pub fn Sender.new(
 
   pacer = resumed_pacer(limits, endings, forgotten, Clock.now(), Clock.monotonic())
   Sender { ledger: history.ledger, journal, pacer, server, limits }
+}
+
+fn cut_off_ending(request: Request, timeout: Duration, at: Moment) -> Ending {
+  Ending { outcome: :maybe_charged, at, grace: max(request.timeout, timeout), wait: 0s }
 }
 
 // The entries are the earlier ones, and then only changes of address and forgotten waits.
@@ -170,6 +173,41 @@ fn resumed_pacer(
   }
 
   pacer
+}
+
+// How soon a sender that started at `wall_now` could send the last of `count` requests, if each was
+// answered at once. That can be longer than a Duration, so it isn't found by running a pacer.
+pub fn seconds_to_send(
+  count: Size,
+  limits: Limits,
+  history: History,
+  forget_wait: Bool,
+  wall_now: Moment,
+) -> i128 {
+  if count == 0 { return 0 }
+
+  var endings = history.endings
+  if history.cut_off is some(request) {
+    endings.push(cut_off_ending(request, limits.timeout, wall_now))
+  }
+
+  // Requests go in rounds of `max_requests`, a window apart. The one that has the last request's
+  // place in the first round waits for every pause, and for this many endings to leave the window.
+  (later_rounds, place) = ((count - 1) / limits.max_requests, (count - 1) % limits.max_requests)
+  leaving = endings.size + place + 1 - limits.max_requests
+
+  window = limits.window.micros()
+  var first_round_micros = 0
+  for index in max(endings.size - limits.max_requests, 0)..endings.size {
+    ending = endings[index]
+    counted_for = ending.grace.micros() + if index < leaving { window } else { 0 }
+    wait = if forget_wait or index < history.forgotten { 0 } else { ending.wait.micros() }
+    left = max(counted_for, wait) - age_of(ending, wall_now).micros()
+    first_round_micros = max(first_round_micros, left)
+  }
+
+  micros = first_round_micros + i128(later_rounds) * window
+  micros.div_round(1s.micros(), :half_up) else never
 }
 
 // Sends the first unanswered query until it has an answer, which is in the ledger when this
