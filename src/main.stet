@@ -5,17 +5,17 @@ import cli
 import client
 import io
 import settings
-import ./journal
+import ./journal { History }
 import ./ledger { Ledger }
 import ./pacer
 import ./queries { Query }
 import ./report
 import ./sender { Sender }
-import ./server
+import ./server { Server }
 
 // Every request goes through the function that checks the budget, the pace and the ledger.
-claim never uses network except [server.Server.ask]
-claim never uses server.Server.ask except [Sender.try_once]
+claim never uses network except [Server.ask]
+claim never uses Server.ask except [Sender.try_once]
 
 // Nothing else writes a file, or adds to the ledger's.
 claim never uses files except [files.read, journal.open, journal.Journal.save]
@@ -70,6 +70,50 @@ fn read_queue(path: Path) -> List<Query> {
   }
 }
 
+fn load_ledger<T>(load: fn() -> T fails io.Error | journal.Damaged) -> T {
+  load() catch e {
+    fail cannot_start(match e {
+      io.Error { reason: :busy, .. } => "another run is using the ledger"
+      io.Error(cause) => "can't open the ledger: {cause}"
+      journal.Damaged(damage) => "the ledger is damaged at line {damage.line_number}"
+    })
+  }
+}
+
+fn Options.remote(self) -> Server {
+  url = settings.parse_url(@server.setting())
+    else fail cannot_start("--server has to be an http or https URL")
+  server.at(url, @timeout) catch e { fail cannot_start("--server: {e}") }
+}
+
+fn Options.limits(self) -> sender.Limits {
+  sender.Limits {
+    budget: @budget,
+    max_requests: @limit,
+    window: @window,
+    timeout: @timeout,
+    tries: @tries,
+  }
+}
+
+// Fails unless the ledger can be used with this server and this file.
+fn check_history(history: History, options: Options, remote: Server, queue: [Query]) {
+  proved require every index, query in queue { query.position == index + 1 }
+
+  takes_any_address = options.moved or history.ledger.is_empty()
+  if history.address is some(saved) and saved != remote.address and not takes_any_address {
+    fail cannot_start(
+      "the ledger belongs to {Text(saved)}, so pass --moved only if {Text(remote.address)} is the same server"
+    )
+  }
+
+  if history.ledger.first_conflict(queue) is some(sent) {
+    fail cannot_start(
+      "query {sent.position} was sent as {sent.text} at a cost of {sent.cost}, and has to stay that way"
+    )
+  }
+}
+
 fn start(options: Options, queue: [Query]) -> Sender {
   proved require every index, query in queue { query.position == index + 1 }
 
@@ -90,40 +134,10 @@ fn start(options: Options, queue: [Query]) -> Sender {
     }
   }
 
-  url = settings.parse_url(options.server.setting())
-    else fail cannot_start("--server has to be an http or https URL")
-  remote = server.at(url, options.timeout) catch e { fail cannot_start("--server: {e}") }
-
-  (file, history) = journal.open(options.ledger.path()) catch e {
-    fail cannot_start(match e {
-      io.Error { reason: :busy, .. } => "another run is using the ledger"
-      io.Error(cause) => "can't open the ledger: {cause}"
-      journal.Damaged(damage) => "the ledger is damaged at line {damage.line_number}"
-    })
-  }
-
-  takes_any_address = options.moved or history.ledger.is_empty()
-  if history.address is some(saved) and saved != remote.address and not takes_any_address {
-    fail cannot_start(
-      "the ledger belongs to {Text(saved)}, so pass --moved only if {Text(remote.address)} is the same server"
-    )
-  }
-
-  if history.ledger.first_conflict(queue) is some(sent) {
-    fail cannot_start(
-      "query {sent.position} was sent as {sent.text} at a cost of {sent.cost}, and has to stay that way"
-    )
-  }
-
-  limits = sender.Limits {
-    budget: options.budget,
-    max_requests: options.limit,
-    window: options.window,
-    timeout: options.timeout,
-    tries: options.tries,
-  }
-
-  Sender.new(remote, limits, file, history, options.forget_wait) catch e {
+  remote = options.remote()
+  (file, history) = load_ledger(() => journal.open(options.ledger.path()))
+  check_history(history, options, remote, queue)
+  Sender.new(remote, options.limits(), file, history, options.forget_wait) catch e {
     fail cannot_write_ledger(e)
   }
 }
