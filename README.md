@@ -26,8 +26,31 @@ Spending is recorded in the `--ledger` folder. Keep one folder and one file for 
 
 `--timeout` (10s) limits each request, and `--tries` (5) is how often a query may fail before the run stops.
 
+## Seeing what a run would spend
+Add `--plan` to a run's options to see what it would do if the server answered every request at once. A plan sends nothing and only reads the ledger, so it also shows how far a run that's going has got.
+
+    position,query,cost,state,will_send,total_spent,remaining,repeats
+    1,count,5,answered,no,5,30,
+    2,sum y,20,held,yes,25,10,
+    3,sum x,10,new,yes,35,0,1
+    4,count,7,new,no,42,-7,1
+    1,sum x,30,dropped,no,,,
+    paced: would send 2 of 3 unanswered queries, in 90s at best, and the whole file needs a budget of 72
+
+| Column | Meaning |
+|-|-|
+| `state` | `answered`, `new`, or `held` if it may have been charged and has no answer, as when it's on its way. A held query that the file no longer has in its place is `dropped`, and comes after the file's rows, oldest hold first |
+| `will_send` | `no` for an answered query, and from the first one that the budget can't cover |
+| `total_spent` | The file's costs up to and including this row, whether or not they'd be sent |
+| `remaining` | `--budget`, less `total_spent` and the costs of all dropped queries |
+| `repeats` | The lowest earlier position at which the file, or a dropped query, has the same text. A repeat is still sent and charged |
+
+The time is from now until the last `yes` could be sent. It allows for the limit, earlier runs' requests, a wait that's left and a request's time to arrive. The budget that's needed includes dropped queries.
+
+A plan is refused as the run would be, and otherwise exits 0, 1 if the run would stop at the budget, or 5 if it can't print. `--moved` and `--forget-wait` count for it, and aren't saved. If it says "no ledger yet" and you've run before, check the folder's name.
+
 ## One server for each ledger
-A run that passes its opening checks leaves the ledger belonging to its `--server`, even if it has nothing to send. Once a query is answered or held, a run with another address is refused. Until then any address is accepted, and a ledger from before addresses were saved accepts any address once.
+A real run that passes its opening checks leaves the ledger belonging to its `--server`, even if it has nothing to send. Once a query is answered or held, a run with another address is refused. Until then any address is accepted, and a ledger from before addresses were saved accepts any address once.
 
 If it's the same server at a new address, pass `--moved`. Answers, holds, keys, waits and the count of requests all carry over, and later runs need the new address.
 

@@ -8,6 +8,7 @@ import settings
 import ./journal { History }
 import ./ledger { Ledger }
 import ./pacer
+import ./plan
 import ./queries { Query }
 import ./report
 import ./sender { Sender }
@@ -36,6 +37,7 @@ data Options {
   tries: sender.Tries = 5,     // stop when a query has failed this many times
   moved: Bool,                 // this is the ledger's own server, at a new address
   forget_wait: Bool,           // drop every wait that the server asked of earlier runs
+  plan: Bool,                  // show what the run would do, and send and save nothing
 }
 
 Options is cli.Cli {
@@ -204,8 +206,39 @@ fn run(options: Options) -> u8 {
   io.report(exit_code, "paced: {report.summary(sending.ledger, queue.size, options.budget)}")
 }
 
+// Makes the same checks as `run`, in the same order.
+fn show_plan(options: Options) -> u8 {
+  queue = read_queue(options.file.path())
+  remote = options.remote()
+  saved = load_ledger(() => journal.peek(options.ledger.path()))
+  if saved is none { Log.line("paced: no ledger yet, so this plans a first run") }
+
+  history = saved else History { ledger: Ledger.new() }
+  check_history(history, options, remote, queue)
+
+  planned = plan.of(history.ledger, queue, options.budget)
+  sends = planned.send_count()
+  seconds =
+    sender.seconds_to_send(sends, options.limits(), history, options.forget_wait, Clock.now())
+  var exit_code: u8 = if sends < planned.unanswered_count() {
+    Ending.over_budget.exit_code
+  } else {
+    0
+  }
+
+  io.write_stdout(report.plan_header + report.plan_rows(planned)) catch e {
+    exit_code =
+      report_failure(Failure { ending: :cannot_write, message: "can't print the plan: {e}" })
+  }
+
+  io.report(exit_code, "paced: {report.plan_summary(planned, seconds)}")
+}
+
 fn main() -> u8 {
   options = cli.read<Options>("paced") catch e { return cli.report(e) }
+  if options.plan {
+    return show_plan(options) catch failure { report_failure(failure) }
+  }
 
   // The sender reports each failed request itself.
   with Http = client.new_pool(quiet: true) {

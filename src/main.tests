@@ -1,4 +1,5 @@
 // These tests run the real main against a fake server, on a simulated machine.
+import file_details
 import tasks
 import server/scenarios {
   Behavior, main_host, move_clock, set_peer_behavior, set_peer_deadline, wait, CommandResult,
@@ -695,5 +696,195 @@ test "the limit holds for any requests that arrive within their own timeouts" (r
     wait(50s)  // Whatever is still on its way arrives.
     times = Peers.arrivals.sorted()
     for index in 1..times.size { expect times[index] - times[index - 1] >= 60s }
+  })
+}
+
+// ## Plans
+
+fn plan_at(path: Str, budget: Int, more: Str = "--limit 2 --window 60s") -> CommandResult {
+  run_command(
+    "queries --server http://127.0.0.1:9/{path} --ledger book --budget {budget} --plan {more}"
+  )
+}
+
+fn plan_text(rows: [Str]) -> Text { report.plan_header + rows.join("\n") + "\n" }
+
+fn plan_summary(sends: Str, seconds: Int, budget: i128) -> Text {
+  "paced: would send {sends} unanswered queries, in {seconds}s at best, and the whole file needs a budget of {budget}\n"
+}
+
+fn disk_changes() -> Int { main_host().edit_disk(disk => disk.changes_tried) }
+
+const no_ledger = "paced: no ledger yet, so this plans a first run\n"
+
+test "a plan for a first run shows repeats and where the budget runs out, and makes no ledger" {
+  north = `sum income where region = "north"`
+  with_queries("# income\n30 {north}\n10 count\n\n30 {north}\n25 Count\n0 count\n", () => {
+    changes = disk_changes()
+    expect plan_at("real", 94) == CommandResult {
+      exit_code: 1,
+      stdout: plan_text([
+        `1,"sum income where region = ""north""",30,new,yes,30,64,`,
+        "2,count,10,new,yes,40,54,",
+        `3,"sum income where region = ""north""",30,new,yes,70,24,1`,
+        "4,Count,25,new,no,95,-1,",
+        "5,count,0,new,no,95,-1,2",
+      ]),
+      stderr: no_ledger + plan_summary("3 of 5", 60, 95),
+    }
+
+    expect plan_at("real", 95) == CommandResult {
+      stdout: plan_text([
+        `1,"sum income where region = ""north""",30,new,yes,30,65,`,
+        "2,count,10,new,yes,40,55,",
+        `3,"sum income where region = ""north""",30,new,yes,70,25,1`,
+        "4,Count,25,new,yes,95,0,",
+        "5,count,0,new,yes,95,0,2",
+      ]),
+      stderr: no_ledger + plan_summary("5 of 5", 120, 95),
+    }
+
+    expect disk_changes() == changes
+  })
+}
+
+const used_ledger = [
+  `{"server":"http://127.0.0.1:9/real"}`,
+  `{"sent":{"position":1,"text":"sum x","cost":30,"timeout_ms":500}}`,
+  `{"ended":{"outcome":"maybe_charged","at":"2027-01-01T10:00:00Z","grace_ms":0,"wait_ms":0}}`,
+  `{"sent":{"position":1,"text":"count","cost":5,"timeout_ms":500}}`,
+  `{"ended":{"outcome":{"answered":"41.5"},"at":"2027-01-01T10:00:00Z","grace_ms":0,"wait_ms":0}}`,
+  `{"sent":{"position":2,"text":"sum y","cost":20,"timeout_ms":500}}`,
+  `{"ended":{"outcome":"maybe_charged","at":"2099-01-01T10:00:00Z","grace_ms":0,"wait_ms":90000}}`,
+]
+
+fn with_used_ledger(scene: fn()) {
+  with_queries("5 count\n20 sum y\n10 sum x\n7 count\n", () => {
+    move_clock(Moment.from_seconds(1_800_000_000) - Clock.now())  // This is 15 January 2027.
+    write_file("book/ledger.jsonl", used_ledger.join("\n") + "\n")
+    scene()
+  })
+}
+
+test "a plan shows what's answered, held and dropped, and saves no address and forgets no wait" {
+  with_used_ledger(() => {
+    changes = disk_changes()
+    stdout = plan_text([
+      "1,count,5,answered,no,5,37,",
+      "2,sum y,20,held,yes,25,17,",
+      "3,sum x,10,new,yes,35,7,1",
+      "4,count,7,new,yes,42,0,1",
+      "1,sum x,30,dropped,no,,,",
+    ])
+    expect plan_at("new", 72, "--limit 2 --window 60s --moved --forget-wait")
+      == CommandResult { stdout, stderr: plan_summary("3 of 3", 60, 72) }
+    expect plan_at("real", 72) == CommandResult { stdout, stderr: plan_summary("3 of 3", 150, 72) }
+
+    refused = plan_at("new", 72)
+    expect refused.exit_code == 2 and refused.stdout == "" and refused.stderr.contains("--moved")
+    expect disk_changes() == changes
+  })
+}
+
+test "a plan counts a dropped query against the budget" {
+  with_used_ledger(() => {
+    expect plan_at("real", 65) == CommandResult {
+      exit_code: 1,
+      stdout: plan_text([
+        "1,count,5,answered,no,5,30,",
+        "2,sum y,20,held,yes,25,10,",
+        "3,sum x,10,new,yes,35,0,1",
+        "4,count,7,new,no,42,-7,1",
+        "1,sum x,30,dropped,no,,,",
+      ]),
+      stderr: plan_summary("2 of 3", 90, 72),
+    }
+
+    expect plan_at("real", 54) == CommandResult {
+      exit_code: 1,
+      stdout: plan_text([
+        "1,count,5,answered,no,5,19,",
+        "2,sum y,20,held,no,25,-1,",
+        "3,sum x,10,new,no,35,-11,1",
+        "4,count,7,new,no,42,-18,1",
+        "1,sum x,30,dropped,no,,,",
+      ]),
+      stderr: plan_summary("0 of 3", 0, 72),
+    }
+  })
+}
+
+test "a plan's figures are exact, however large" {
+  most = Int.max_value()
+  with_queries("{most} a\n0 b\n{most} c\n", () => {
+    expect plan_at("real", most, "--limit 1 --window 8784h") == CommandResult {
+      exit_code: 1,
+      stdout: plan_text([
+        "1,a,{most},new,yes,{most},0,",
+        "2,b,0,new,yes,{most},0,",
+        "3,c,{most},new,no,18446744073709551614,-{most},",
+      ]),
+      stderr: no_ledger + plan_summary("2 of 3", 31_622_400, i128(most) * 2),
+    }
+  })
+}
+
+test "a plan with nothing left to send exits 0, even if the budget is overspent" {
+  with_queries("30 count\n", () => {
+    expect run_command(arguments()).exit_code == 0
+    expect run_command(arguments(budget: 20, more: "--plan")) == CommandResult {
+      stdout: plan_text(["1,count,30,answered,no,30,-10,"]),
+      stderr: plan_summary("0 of 0", 0, 30),
+    }
+  })
+}
+
+test "a plan that can't print exits 5" {
+  with_queries(three_queries, () => {
+    process = start_command(arguments(more: "--plan"))
+    process.close_output()
+    expect process.wait_for_exit(1s) == 5 and process.stderr().contains("can't print the plan")
+    expect process.stderr().ends_with(plan_summary("3 of 3", 60, 100))
+  })
+}
+
+test "a plan refuses what a run refuses, in the same words" {
+  with_queries("30 count\n", () => {
+    expect run_command(arguments()).exit_code == 0
+    write_file("bad_line", "7\n")
+    write_file("edited", "5 sum age\n")
+    write_file("damaged/ledger.jsonl", "oops\noops\n")
+    write_file("nested/ledger.jsonl/file", "")
+    write_file("piped/file", "")
+    main_host().run_function(() => {
+      {
+        file_details.make_symlink("gone", "broken")
+        file_details.make_pipe("piped/ledger.jsonl", 0o600)
+      } catch e {
+        panic("{e}")
+      }
+    })
+
+    // With a bad ledger as well, the first mistake has to be the same one.
+    for command in [arguments(), arguments().replace("book", "damaged")] {
+      for (good, bad) in [
+        ("--limit 2", "--limit 0"),
+        ("http://", "ftp://"),
+        (peer_address("noise"), peer_address("trial")),
+        ("queries", "missing"),
+        ("queries", "bad_line"),
+        ("queries", "edited"),
+        ("book", "damaged"),
+        ("book", "edited"),
+        ("book", "edited/book"),
+        ("book", "nested"),
+        ("book", "piped"),
+        ("book", "broken"),
+      ] {
+        planned = run_command(command.replace(good, bad) + "--plan")
+        expect planned.exit_code == 2 and planned.stdout == ""
+        expect planned == run_command(command.replace(good, bad))
+      }
+    }
   })
 }

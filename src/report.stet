@@ -69,6 +69,12 @@ pub fn plan_rows(planned: Plan) -> Text {
   writer.take_text()
 }
 
+pub fn plan_summary(planned: Plan, seconds: i128) -> LogLine {
+  sending: LogLine =
+    "would send {planned.send_count()} of {planned.unanswered_count()} unanswered queries"
+  "{sending}, in {seconds}s at best, and the whole file needs a budget of {planned.budget_needed}"
+}
+
 test "a row has the answer beside its query, and the total so far" {
   var accounts = Ledger.new()
   for index, (text, cost, value) in [
