@@ -92,7 +92,7 @@ pub fn open(folder: Path) -> (Journal, History) {
 // Returns what `open` would find, or none if there's no ledger yet. It takes no lock, so it neither
 // waits for a run nor keeps one out. A path that can't be a ledger's fails as it does in `open`.
 pub fn peek(folder: Path) -> History? {
-  is_broken_link = io.stat(folder) is none and io.stat_no_follow(folder) is not none
+  is_broken_link = io.stat_no_follow(folder)?.kind == :link and io.stat(folder) is none
   if is_broken_link { fail io.error(folder, :missing) }
 
   file = io.open(path_in(folder)) catch e {

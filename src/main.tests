@@ -15,6 +15,7 @@ shared type NoisyServer {
   charges: Map<Text, Int> = Map(),
   charged_at: Set<Text> = Set(),
   arrivals: List<MonotonicTime> = [],
+  keys: List<Text> = [],  // one for each arrival
   wait: Duration? = none,
   paused_until: MonotonicTime = MonotonicTime.distant_past(),
 }
@@ -24,6 +25,7 @@ NoisyServer is Peers {
     expect request.route == ["POST", "queries"]
     @arrivals.push(Clock.monotonic())  // A simulation may move the wall clock.
     key = request.header("idempotency-key") else panic("a request has no key")
+    @keys.push(key)
     query = request.text_at("query")
     if query == "sum nothing" {
       return FakeResponse {
@@ -888,3 +890,104 @@ test "a plan refuses what a run refuses, in the same words" {
     }
   })
 }
+
+test "a read-only ledger will do for a plan, and its torn last line stays" {
+  with_used_ledger(() => {
+    whole = plan_at("real", 72)
+    torn = used_ledger.join("\n") + "\n" + `{"sent":{"posi`
+    write_file("book/ledger.jsonl", torn)
+    main_host().run_function(() => {
+      {
+        file_details.chmod("book/ledger.jsonl", 0o444)
+        file_details.chmod("book", 0o555)
+      } catch e {
+        panic("{e}")
+      }
+    })
+
+    expect plan_at("real", 72) == whole and read_file("book/ledger.jsonl") == torn
+    expect run_at("http://127.0.0.1:9/real").stderr.contains("access is denied")
+  })
+}
+
+// The cells of each row of a plan or of the answers.
+fn cells_of(output: Str) -> List<List<Text>> {
+  output.lines()[1..].map(line => line.split(',').map(cell => Text(cell)))
+}
+
+test "a plan shows how far a run has got, and doesn't wait for it" {
+  with_queries(three_queries, () => {
+    set_peer("noise", :slow(5s))
+    running = start_command(arguments())
+    wait(7s)
+
+    planning = start_command(arguments(more: "--plan"))
+    expect planning.wait_for_exit(100ms) == 0
+    expect cells_of(planning.stdout()).map(row => row[3]) == ["answered", "held", "new"]
+    expect running.wait_for_exit(2m) == 0 and running.stdout() == all_rows
+  })
+}
+
+test "plans that start at the same time as a run don't get in its way" {
+  with_queries(three_queries, () => {
+    commands = [arguments(more: "--plan"), arguments(), arguments(more: "--plan")]
+    runs = simulate(only: [], () => tasks.map(commands, command => run_command(command)))
+    expect runs.all(run => run.exit_code == 0) and runs[1].stdout == all_rows
+    expect Peers.arrivals.size == 3
+  })
+}
+
+type Budget = Int where 0 <= it <= 100
+type Limit = Int where 1 <= it <= 3
+data NextRun { budget: Budget, limit: Limit, peer: Peer, moved: Bool, forget_wait: Bool }
+
+test "after any earlier runs, a run does what its plan says, when it says" (
+  attempts: Attempts,
+  file: QueryFile,
+  next: NextRun,
+) {
+  set_time_limit(120s)
+  with_queries("", () => {
+    for attempt in attempts { _ = attempt.make() }
+    wait(10s)  // Whatever is still on its way arrives.
+
+    // The server has to answer every request, so the query that it refuses is corrected.
+    write_file("queries", file.text.replace("nothing", "pay") + "0 count\n5 sum pay\n")
+    set_peer("noise", :ok, optional: true)
+    moved = if next.moved { "--moved" } else { "" }
+    forget_wait = if next.forget_wait { "--forget-wait" } else { "" }
+    command = at_peer(next.peer.name, "{moved} {forget_wait}")
+      .replace("--budget 100 --limit 2", "--budget {next.budget} --limit {next.limit}")
+
+    (changes, earlier, started) = (disk_changes(), Peers.keys.size, Clock.monotonic())
+    planned = run_command("{command} --plan")
+    expect disk_changes() == changes and Peers.keys.size == earlier
+
+    real = run_command(command)
+    expect real.exit_code == planned.exit_code
+    if real.exit_code == 2 {
+      expect real == planned
+      return
+    }
+
+    rows = cells_of(planned.stdout)
+    sent = rows.filter(row => row[4] == "yes")
+    expect Peers.keys[earlier..]
+      == sent.map(row => Query { position: number(row[0]), text: row[1], cost: 0 }.key())
+
+    // Each answer has its plan's position, query, cost and total.
+    answered = rows.filter(row => row[3] == "answered") + sent
+    expect cells_of(real.stdout).map(row => row[..3] + [row[4]])
+      == answered.map(row => row[..3] + [row[5]])
+    if sent.last() is some(last) {
+      accounts = saved_ledger()
+      expect number(last[6]) == next.budget - accounts.spent - accounts.held_total()
+    }
+
+    seconds = planned.stderr.cut_text(", in ").1?.cut('s').0 else panic("a plan has no time")
+    took = if sent.is_empty() { 0s } else { Peers.arrivals[Peers.arrivals.size - 1] - started }
+    expect (took - 1s * number(seconds)).abs() < 1s
+  })
+}
+
+fn number(digits: Str) -> Int { digits.to_int() else panic("{digits} isn't a number") }

@@ -5,6 +5,7 @@ import csv
 import http.server
 import json
 import os
+import re
 import subprocess
 import threading
 import time
@@ -113,9 +114,52 @@ def test_long_file():
     assert len(arrivals) == count
 
 
+def plan(arguments, exit_code):
+    run = subprocess.run([*arguments, "--plan"], capture_output=True, text=True, timeout=60)
+    assert run.returncode == exit_code, run.stderr
+    return list(csv.DictReader(run.stdout.splitlines())), run.stderr
+
+
+def test_plans_during_a_run():
+    queries = [(7, f"count where id = {n}") for n in range(300)]
+    arguments = command("busy", queries, "--budget 2100 --limit 100 --window 1s --timeout 60s")
+    assert "no ledger yet" in plan(arguments, 0)[1] and not os.path.exists("busy")
+
+    with subprocess.Popen(arguments, stdout=subprocess.DEVNULL) as running:
+        while running.poll() is None:
+            sent_before = len(arrivals)
+            states = "".join(row["state"][0] for row in plan(arguments, 0)[0])
+            assert re.fullmatch("a*h?n*", states) and len(states.rstrip("n")) >= sent_before, states
+
+    assert running.returncode == 0 and len(arrivals) == 300
+    assert "would send 0 of 0" in plan(arguments, 0)[1]
+
+
+def test_long_plan():
+    count, answered, cost = 100_000, 50_000, 10**14
+    queries = [(cost, f"count where id = {n % 70_000}") for n in range(count)]
+    arguments = command("huge", queries, f"--budget {90_000 * cost} --limit 1 --window 8784h")
+    os.mkdir("huge")
+    with open("huge/ledger.jsonl", "w") as ledger:
+        for position, (_, text) in enumerate(queries[:answered], 1):
+            ending = {"outcome": {"answered": "1"}, "at": "2000-01-01T00:00:00Z", "grace_ms": 0, "wait_ms": 0}
+            print(json.dumps({"sent": {"position": position, "text": text, "cost": cost}}), file=ledger)
+            print(json.dumps({"ended": ending}), file=ledger)
+
+    started = time.monotonic()
+    rows, summary = plan(arguments, 1)
+    assert time.monotonic() - started < 10
+    assert len(rows) == count and not arrivals
+    assert list(rows[-1].values())[3:] == ["new", "no", str(count * cost), str(-10_000 * cost), "30000"]
+    assert summary == (
+        f"paced: would send 40000 of 50000 unanswered queries, in {39_999 * 8784 * 3600}s at best, "
+        f"and the whole file needs a budget of {count * cost}\n"
+    ), summary
+
+
 server = http.server.ThreadingHTTPServer(("127.0.0.1", int(os.environ["PORT"])), NoisyServer)
 threading.Thread(target=server.serve_forever, daemon=True).start()
-for test in [test_bad_day, test_moved_during_a_mistaken_wait, test_long_file]:
+for test in [test_bad_day, test_moved_during_a_mistaken_wait, test_long_file, test_plans_during_a_run, test_long_plan]:
     arrivals.clear()
     charges.clear()
     test()
