@@ -112,6 +112,12 @@ These five are proved separately, and of the clocks' readings. That they add up 
 - Opening the ledger cuts off at most its last line, and syncs the rest. That a sync survives a power cut is up to the disk.
 - No other code sends a request or writes a file, which the compiler checks.
 
+**A plan**
+- With `--plan`, nothing is sent, and no file or folder is made or changed.
+- A ledger that a plan has read has just the answers and holds that its saved entries show. Rows are only worked out for a file that fits it, by the check that a run makes.
+- Each row's `state`, `will_send`, `total_spent`, `remaining` and `repeats` are as described above, and so are the dropped queries and the budget that's needed. That's of the values. Printing them is only tested.
+- If every request is answered, the ledger's own budget check lets through just the queries marked `yes`, and its total after each is that row's `total_spent`. That the whole program then sends just those, and has the plan's exit code, is only tested.
+
 ## What's checked as it runs
 The program stops with a panic if it's about to send any query but the first unanswered one, or finds that a request it has sent didn't fit in the window.
 
@@ -120,4 +126,5 @@ The program stops with a panic if it's about to send any query but the first una
 - That the program gets on with its work: it retries, waits no longer than it has to, and accepts the ledger that it wrote. So also that it accepts an address when it should, and that `--forget-wait` does end a wait.
 - That a run which exits 2 changes neither the address nor a wait, and that nothing from a `?` on is saved or shown in the refusal.
 - What's printed, and the exit codes.
+- A plan's time and its counts, that it's refused in a run's words, and that it works on a read-only ledger or beside a run.
 - Recovery from kills, power cuts, disk faults and lost replies, files that are edited between those, and two runs at once. These are simulated, and test/run.py tries the built program against a real socket.

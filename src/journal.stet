@@ -92,6 +92,12 @@ pub fn open(folder: Path) -> (Journal, History) {
 // Returns what `open` would find, or none if there's no ledger yet. It takes no lock, so it neither
 // waits for a run nor keeps one out. A path that can't be a ledger's fails as it does in `open`.
 pub fn peek(folder: Path) -> History? {
+  claim if succeeds and result is some(history) {
+    any io.File.read_all(_, _) returned contents {
+      history.is_of(read_entries(without_torn_end(contents)))
+    }
+  }
+
   is_broken_link = io.stat_no_follow(folder)?.kind == :link and io.stat(folder) is none
   if is_broken_link { fail io.error(folder, :missing) }
 

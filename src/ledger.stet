@@ -20,6 +20,12 @@ pub type Ledger {
   // However often a query is sent, its cost is held once.
   claim every query in @held { @held.count(other => other == query) == 1 }
 
+  // A held query has no answer, and none comes after the first position that has no answer.
+  claim every query in @held {
+    query.position == @answers.size + 1
+      or (query.position <= @answers.size and @answers[query.position - 1].query != query)
+  }
+
 // The cost of a request that's on its way. Only `Ledger.settle` can finish it, so no path can
 // forget to say what became of the request.
 pub unique type Charge { pub readonly query: Query, pub readonly was_held: Bool } must finish

@@ -208,6 +208,14 @@ fn run(options: Options) -> u8 {
 
 // Makes the same checks as `run`, in the same order.
 fn show_plan(options: Options) -> u8 {
+  // A plan is of the analyst's budget, and of a file that fits the ledger.
+  claim before plan.of(accounts, queue, budget) {
+    budget == options.budget and Ledger.first_conflict(accounts, queue) returned none
+  }
+
+  // Nothing is printed from a ledger until it has passed the opening checks.
+  claim before io.write_stdout(_) { check_history returned _ }
+
   queue = read_queue(options.file.path())
   remote = options.remote()
   saved = load_ledger(() => journal.peek(options.ledger.path()))
@@ -235,6 +243,11 @@ fn show_plan(options: Options) -> u8 {
 }
 
 fn main() -> u8 {
+  // With --plan, nothing is sent and no file is changed.
+  claim before run(options) { not options.plan }
+  claim never uses network except [run]
+  claim never uses files except [files.read, run]
+
   options = cli.read<Options>("paced") catch e { return cli.report(e) }
   if options.plan {
     return show_plan(options) catch failure { report_failure(failure) }

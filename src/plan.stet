@@ -18,8 +18,40 @@ pub data Row {
 // `dropped` has the held queries that the file no longer has in their places, oldest hold first.
 pub data Plan { rows: List<Row>, dropped: List<Query>, budget_needed: i128 }
 
-// The file has to be one in which `Ledger.first_conflict` finds nothing.
+spec fn cost_of(some_queries: [Query]) -> Int { some_queries.sum(query => query.cost) }
+
+spec fn dropped_from(queue: [Query], held: [Query]) -> [Query] {
+  held.filter(sent => queue.get(sent.position - 1) != sent)
+}
+
+// The file has every answered query in its place, as it does if `Ledger.first_conflict` allows it.
+pub spec fn fits(queue: [Query], accounts: Ledger) -> Bool {
+  (every index, query in queue { query.position == index + 1 })
+    and (every index, answer in accounts.answers { queue.get(index) == answer.query })
+}
+
 pub fn of(accounts: Ledger, queue: [Query], budget: Micros) -> Plan {
+  proved require fits(queue, accounts)
+
+  claim result.dropped == dropped_from(queue, accounts.held)
+  claim result.budget_needed == cost_of(queue) + cost_of(result.dropped)
+  claim result.rows.size == queue.size and every index, row in result.rows {
+    row.query == queue[index]
+      and (row.state is :answered) == (index < accounts.answers.size)
+      and (row.state is :held) == accounts.held.has(row.query)
+      and row.total_spent == cost_of(queue[..index + 1])
+      and row.remaining == budget - row.total_spent - cost_of(result.dropped)
+      and row.will_send == (index >= accounts.answers.size and row.remaining >= 0)
+  }
+
+  claim every row in result.rows {
+    asked = queue + result.dropped
+    match row.repeats {
+      some(position) => position < row.query.position and is_first(position, row.query.text, asked)
+      none => is_first(row.query.position, row.query.text, asked)
+    }
+  }
+
   dropped = accounts.held.filter(sent => queue.get(sent.position - 1) != sent)
   dropped_total = dropped.sum(query => i128(query.cost))
   first_positions = first_position_of_each_text(queue + dropped)
@@ -54,9 +86,21 @@ fn state_of(query: Query, accounts: Ledger) -> State {
   }
 }
 
+// The text is asked at this position, and at no lower one.
+spec fn is_first(position: Int, text: Str, asked: [Query]) -> Bool {
+  asked.any(query => query.text == text and query.position == position)
+    and asked.all(query => query.text != text or query.position >= position)
+}
+
 fn first_position_of_each_text(asked: [Query]) -> Map<Text, Position> {
+  claim every query in asked { result.has(query.text) }
+  claim every text, position in result { is_first(position, text, asked) }
+
   var positions = Map<Text, Position>()
-  for query in asked {
+  for index, query in asked {
+    invariant every done in asked[..index] { positions.has(done.text) }
+    invariant every text, position in positions { is_first(position, text, asked[..index]) }
+
     edit first = positions.get_or_insert(query.text, query.position)
     first = min(first, query.position)
   }
@@ -67,3 +111,44 @@ fn first_position_of_each_text(asked: [Query]) -> Map<Text, Position> {
 pub fn Plan.unanswered_count(self) -> Size { @rows.count(row => row.state is not :answered) }
 
 pub fn Plan.send_count(self) -> Size { @rows.count(row => row.will_send) }
+
+// Takes the ledger through the file as a run does whose server answers every request. It allows
+// just the queries that the plan would send, and has the plan's total after each.
+pub fn a_run_keeps_to_its_plan(take accounts: Ledger, queue: [Query], budget: Micros) -> Bool {
+  proved require fits(queue, accounts)
+  claim result
+
+  planned = of(accounts, queue, budget)
+  first = accounts.answers.size
+  for index in first..queue.size {
+    invariant accounts.answers.size == index and fits(queue, accounts)
+    invariant dropped_from(queue, accounts.held) == planned.dropped
+
+    row = planned.rows[index]
+    query = queue[index]
+    prove dropped_from(queue, accounts.held) == accounts.held.filter(other => other != query)
+    proof cost_without(accounts.held, query)
+    prove accounts.spent == cost_of(queue[..index])
+    prove row.total_spent == accounts.spent + query.cost
+    charge = accounts.reserve(query, budget) catch _ {
+      prove every later in index..queue.size {
+        cost_of(queue[..later + 1]) >= cost_of(queue[..index + 1])
+      }
+
+      return planned.rows[index..].all(later => not later.will_send)
+    }
+
+    accounts.settle(charge, :answered(""))
+    if not row.will_send or row.total_spent != accounts.spent { return false }
+  }
+
+  planned.rows[..first].all(row => not row.will_send)
+}
+
+proof fn cost_without(held: [Query], query: Query) {
+  claim cost_of(held)
+    == cost_of(held.filter(other => other != query))
+      + held.count(other => other == query) * query.cost
+
+  if not held.is_empty() { cost_without(held[..held.size - 1], query) }
+}
