@@ -115,7 +115,7 @@ These five are proved separately, and of the clocks' readings. That they add up 
 **A plan**
 - With `--plan`, nothing is sent, and no file or folder is made or changed.
 - A ledger that a plan has read has just the answers and holds that its saved entries show. Rows are only worked out for a file that fits it, by the check that a run makes.
-- Each row's `state`, `will_send`, `total_spent`, `remaining` and `repeats` are as described above, and so are the dropped queries and the budget that's needed. That's of the values. Printing them is only tested.
+- Each row's `state`, `will_send`, `total_spent`, `remaining` and `repeats` are as described above, and so are the dropped queries and the budget that's needed. That's of the values. Printing them, and the order of dropped queries, are only tested.
 - If every request is answered, the ledger's own budget check lets through just the queries marked `yes`, and its total after each is that row's `total_spent`. That the whole program then sends just those, and has the plan's exit code, is only tested.
 
 ## What's checked as it runs
