@@ -1,10 +1,10 @@
 # Notes
 
 ## Open question
-- Should a plan's time include the pacer's slack? With a `--limit` over 64, a real run counts requests that are close together from the last of them, so each window can take up to a 64th longer than the limit needs. A plan gives the time "at best", by the limit itself, and leaves that out.
+- Should `--reuse` apply to a repeat that was already sent, and may have been charged? It does for now, so the tables agree and nothing more is sent. But the server may have charged, so the cost stays held for good. Sending it again would leave the same budget and settle the hold, but give another number.
 
 ## Rules that must always hold
-1. I'm charged once for a query, however many times it's sent: the ledger's total is the sum of the costs of the answered queries.
+1. I'm charged once for a query, however many times it's sent: the ledger's total is the sum of the costs of the answered queries, where a reused answer costs 0.
 2. Every try at a query has the same key, and queries at different positions have different keys.
 3. No query is sent that costs more than what remains of my budget, counting what the server may have charged without my hearing of it.
 4. No window of the server's length holds more of my requests than its limit, and nothing is sent during a wait that it asked for, unless I've since said to forget it.
@@ -13,6 +13,8 @@
 7. Neither `--moved` nor `--forget-wait` changes what's spent or held, or lets a window hold more requests than its limit.
 8. A plan sends nothing and changes nothing on disk.
 9. A real run with a plan's file, options and ledger, whose server answers every request, sends just the queries marked `yes`, and has the plan's totals and exit code.
+10. A reused answer is just what the server answered to an earlier query with the same text and cost.
+11. Reusing an answer sends nothing, and adds nothing to the total spent.
 
 ## Other rules
 - The server's protocol is the one in README.md, and has no sign-in.
@@ -32,6 +34,9 @@
 - Tries are at least 1 s apart, which doubles with each failure up to a minute. A 429 with no `Retry-After` that can be read is a wait of one window. If a response has several, the longest is kept.
 - A wait has no upper limit, and nor has the number of waits.
 - `--forget-wait` drops, for good, every wait that the server asked of earlier runs, including the window that stands in for a 429's missing `Retry-After`. Earlier requests still count toward the limit, and one that may be on its way still gets its time to arrive. With no wait left by this machine's clock, it does nothing.
+- With `--reuse`, a query with exactly the text and written cost of an answered one takes the earliest such answer, even during a wait or with the budget overspent. That goes for a cost of 0 too. No answer is taken beyond the query that a run stops at.
+- Reusing an answer releases no hold, not even the query's own (rule 3). A plan gives that query the cost 0, and lists its hold as `dropped`.
+- Only the run that takes an answer says that it's reused. Later runs just print its row.
 - A run that exits 2 changes neither the address nor a wait.
 - A torn last line in the ledger is dropped. Any other line that can't be read, or is out of order, stops the run and is left as it is.
 - A plan can't tell a request that another run has on its way from one that a kill cut off. Both are `held`, and get a whole timeout from now.
@@ -39,6 +44,7 @@
 - A plan says "no ledger yet" if the folder is missing, or has no ledger.jsonl.
 
 ### Limits
+- A plan's time is "at best", and leaves out the pacer's slack. With a `--limit` over 64, a real run counts requests that are close together from the last of them, so each window can take up to a 64th longer than the limit needs.
 - A plan doesn't check that the ledger could be created or written, or that it's free. A real run can still be refused for those.
 - The request limit is only kept if a request reaches the server within its run's `--timeout` or never, and nobody else uses the same allowance.
 - Time between runs is measured by this machine's clock, so setting it forward shortens a wait that's left from an earlier run.
