@@ -1,29 +1,52 @@
 // The accounts: what has been spent, and what the server may have charged besides. Nothing here
 // touches a file or the network.
-import ./queries { Micros, Query }
+import ./queries { Micros, Position, Query }
 
-// `value` is the server's noisy number, as it wrote it.
-pub data Answer { query: Query, value: Text }
+// `value` is the server's noisy number, as it wrote it. If it's reused, `source` is the position of
+// the query that it was bought for.
+pub data Answer { query: Query, value: Text, source: Position? = none }
 
-// `held` has the queries that were sent, and may have been charged, but have no answer.
+pub fn Answer.cost(self) -> Micros {
+  claim result == if @source is not none { 0 } else { @query.cost }
+
+  if @source is none { @query.cost } else { 0 }
+}
+
+spec fn Answer.was_bought_for(self, query: Query) -> Bool { @query == query and @source is none }
+
+// `held` has the queries that were sent, and may have been charged, but that the server hasn't
+// answered.
 pub type Ledger {
   pub readonly answers: List<Answer> = [],
   pub readonly spent: Micros = 0,
   pub readonly held: List<Query> = [],
 }
-  // The total is the sum of the costs of the answered queries.
-  claim @spent == @answers.sum(answer => answer.query.cost)
+  // The total is the sum of the costs of the answered queries, where a reused answer costs 0.
+  claim @spent == @answers.sum(answer => answer.cost())
 
   // They're in file order, so none is counted twice.
   claim every index, answer in @answers { answer.query.position == index + 1 }
 
+  // A reused answer is the one that was bought for an earlier query with the same text and cost.
+  claim every index, answer in @answers {
+    if answer.source is some(source) {
+      source <= index
+        and @answers[source - 1].source is none
+        and @answers[source - 1].value == answer.value
+        and @answers[source - 1].query.text == answer.query.text
+        and @answers[source - 1].query.cost == answer.query.cost
+    }
+  }
+
   // However often a query is sent, its cost is held once.
   claim every query in @held { @held.count(other => other == query) == 1 }
 
-  // A held query has no answer, and none comes after the first position that has no answer.
+  // A held query has no answer of its own, and none comes after the first position that has no
+  // answer.
   claim every query in @held {
     query.position == @answers.size + 1
-      or (query.position <= @answers.size and @answers[query.position - 1].query != query)
+      or (query.position <= @answers.size
+        and not @answers[query.position - 1].was_bought_for(query))
   }
 
 // The cost of a request that's on its way. Only `Ledger.settle` can finish it, so no path can
@@ -57,7 +80,7 @@ pub fn Ledger.remaining_for(self, query: Query, budget: Micros) -> Int {
 
 // The most that the server can have charged.
 pub spec fn Ledger.exposure(self) -> Int {
-  @answers.sum(answer => answer.query.cost) + @held.sum(query => query.cost)
+  @answers.sum(answer => answer.cost()) + @held.sum(query => query.cost)
 }
 
 // Holds the query's cost, so that a request for it may be sent.
@@ -130,6 +153,23 @@ fn Ledger.confirm(edit self, query: Query, value: Str) {
 }
 
 fn Ledger.release(edit self, query: Query) { @held.retain(other => other != query) }
+
+// Whether the query is the first unanswered one, and matches one that was bought at `source`.
+pub fn Ledger.can_reuse(self, query: Query, source: Position) -> Bool {
+  earlier = @answers.get(source - 1) else return false
+  query.position == @answers.size + 1 and earlier.source is none and earlier.query.matches(query)
+}
+
+// Gives the query an earlier one's answer. If a request for it may have been charged, that's still
+// so, and its cost stays held.
+pub fn Ledger.reuse(edit self, query: Query, source: Position) {
+  proved require @can_reuse(query, source)
+  claim @answers
+    == old @answers + [Answer { query, value: (old @answers)[source - 1].value, source }]
+  claim @spent == old @spent and @held == old @held
+
+  @answers.push(Answer { query, value: @answers[source - 1].value, source })
+}
 
 // The query is in its place at its cost, or else its text is neither there nor further down.
 spec fn is_kept_or_dropped(sent: Query, queue: [Query]) -> Bool {

@@ -77,3 +77,46 @@ test "a query that may have been charged can't be pushed down the file" {
   ledger.send(inserted, 100, :answered("4"))
   expect ledger.first_conflict([inserted, moved]) is none
 }
+
+const repeat = Query { ..first, position: 2 }
+
+test "a reused answer costs nothing, and its query has to stay in its place at its written cost" {
+  var ledger = Ledger.new()
+  ledger.send(first, 30, :answered("4"))
+  ledger.reuse(repeat, 1)
+  expect ledger.answers[1] == Answer { query: repeat, value: "4", source: 1 } and ledger.spent == 30
+
+  expect ledger.first_conflict([first, repeat]) is none
+  expect ledger.first_conflict([first]) == repeat
+  expect ledger.first_conflict([first, Query { ..repeat, cost: 0 }]) == repeat
+}
+
+test "only the next query can reuse an answer, and only one that was bought for its text and cost" {
+  var ledger = Ledger.new()
+  ledger.send(first, 100, :maybe_charged)
+  expect not ledger.can_reuse(first, 1)
+
+  ledger.send(first, 100, :answered("4"))
+  ledger.reuse(repeat, 1)
+  next = Query { ..first, position: 3 }
+  expect ledger.can_reuse(next, 1) and not ledger.can_reuse(next, each(2, 3))
+  for other in [
+    repeat,
+    Query { ..next, position: 4 },
+    Query { ..next, cost: 0 },
+    Query { ..next, text: "Count" },
+  ] {
+    expect not ledger.can_reuse(other, 1)
+  }
+}
+
+test "a query that reuses an answer while in doubt stays held" {
+  var ledger = Ledger.new()
+  ledger.send(first, 100, :answered("4"))
+  ledger.send(repeat, 100, :maybe_charged)
+  ledger.reuse(repeat, 1)
+  expect ledger.spent == 30 and ledger.held == [repeat]
+
+  next = Query { position: 3, text: "sum age", cost: 41 }
+  expect ledger.send(next, 100, :answered("5")) fails Refusal.over_budget
+}

@@ -10,6 +10,9 @@ pub type Position = Int where it >= 1
 
 pub data Query { position: Position, text: Text, cost: Micros }
 
+// Whether an answer to one will do for the other.
+pub fn Query.matches(self, other: Query) -> Bool { @text == other.text and @cost == other.cost }
+
 // The position is written out, and not hashed, so that two positions can never share a key.
 pub fn Query.key(self) -> Text { "{@position}-{codec.hex(sha256.sha256(@text))}" }
 

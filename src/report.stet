@@ -16,14 +16,14 @@ pub fn rows(accounts: Ledger, skipped: Size) -> Text {
     count = skipped + csv.Writer.write_row.calls.size + 1
     answer = accounts.answers[count - 1]
     any total: Int {
-      total == accounts.answers[..count].sum(earlier => earlier.query.cost)
+      total == accounts.answers[..count].sum(earlier => earlier.cost())
         and (count < accounts.answers.size or total == accounts.spent)
-        and cells == ["{count}", answer.query.text, "{answer.query.cost}", answer.value, "{total}"]
+        and cells == ["{count}", answer.query.text, "{answer.cost()}", answer.value, "{total}"]
     }
   }
 
   answers = accounts.answers[skipped..]
-  var total = accounts.spent - answers.sum(answer => answer.query.cost)
+  var total = accounts.spent - answers.sum(answer => answer.cost())
 
   // No cell needs guarding against a formula: a query is the analyst's own, and the rest are
   // numbers.
@@ -32,8 +32,8 @@ pub fn rows(accounts: Ledger, skipped: Size) -> Text {
     invariant csv.Writer.write_row.calls.size == index
 
     query = answer.query
-    total += query.cost
-    writer.write_row(["{query.position}", query.text, "{query.cost}", answer.value, "{total}"])
+    total += answer.cost()
+    writer.write_row(["{query.position}", query.text, "{answer.cost()}", answer.value, "{total}"])
   }
 
   writer.take_text()
@@ -88,6 +88,17 @@ test "a row has the answer beside its query, and the total so far" {
 
   expect rows(accounts, 1) == `2,"sum ""a"", b",5,-3.50,15` + "\n3,count,7,1e3,22\n"
   expect rows(accounts, 3) == ""
+}
+
+test "a reused answer's row has the cost 0, and leaves the total as it was" {
+  queue = queries.parse("10 count\n10 count")
+  var accounts = Ledger.new()
+  charge = accounts.reserve(queue[0], 100)
+  accounts.settle(charge, :answered("8"))
+  accounts.reuse(queue[1], 1)
+
+  expect rows(accounts, 0) == "1,count,10,8,10\n2,count,0,8,10\n"
+  expect rows(accounts, 1) == "2,count,0,8,10\n"
 }
 
 test "the summary adds up all that's held" {
