@@ -1,15 +1,20 @@
 // The ledger on disk: a line of JSON before each request, and another once it has ended. Between
-// requests, a line may say which server the ledger belongs to from then on, or that the waits so
-// far are forgotten.
+// requests, a line may say that a query reuses an answer, which server the ledger belongs to from
+// then on, or that the waits so far are forgotten.
 import format { Flat }
 import io
 import json { Json }
 import time
 import ./address { Address }
 import ./ledger { Answer, Ledger, Outcome }
-import ./queries { Query }
+import ./queries { Position, Query }
 
-pub type Entry = sent(Request) | ended(Ending) | server(Address) | forgot_waits(at: Moment)
+pub type Entry =
+  | sent(Request)
+  | ended(Ending)
+  | server(Address)
+  | forgot_waits(at: Moment)
+  | reused(Reuse)
 
 pub Entry is Json { is_saved = true }
 
@@ -23,6 +28,9 @@ pub Request is Json { timeout as "timeout_ms" }
 pub data Ending { outcome: Outcome, at: Moment, grace: time.Milliseconds, wait: time.Milliseconds }
 
 pub Ending is Json { grace as "grace_ms", wait as "wait_ms" }
+
+// The query takes the answer that was bought at the position `source`.
+pub data Reuse { query: Flat<Query>, source: Position }
 
 // What earlier runs did. `cut_off` is the request that the last of them stopped during, if any.
 // `address` is the server's, which a new ledger doesn't have yet, and nor do older ones.
@@ -146,7 +154,7 @@ fn read_entries(contents: [u8]) -> List<Entry> {
   entries
 }
 
-// Puts each request through the ledger again, as the run that sent it did.
+// Puts each request and each reuse through the ledger again, as the run that saved it did.
 pub fn replay(entries: [Entry]) -> History {
   claim if succeeds { result.is_of(entries) }
 
@@ -183,6 +191,13 @@ pub fn replay(entries: [Entry]) -> History {
       :ended(_) => fail Damaged { line_number: index + 1 }
       :server(address) => history.address = address
       :forgot_waits(_) => history.forgotten = history.endings.size
+      :reused(reuse) => {
+        if not history.ledger.can_reuse(reuse.query.value, reuse.source) {
+          fail Damaged { line_number: index + 1 }
+        }
+
+        history.ledger.reuse(reuse.query.value, reuse.source)
+      }
     }
 
     index += 1
@@ -197,7 +212,7 @@ pub spec fn Entry.sends(self, query: Query) -> Bool {
   self is :sent(request) and request.query.value == query
 }
 
-// Each request whose ending has an answer, in order.
+// Each request whose ending has an answer, and each reuse of one, in order.
 pub spec fn answers_in(entries: [Entry]) -> [Answer] {
   last = entries.last() else return []
   earlier = entries[..entries.size - 1]
@@ -205,6 +220,9 @@ pub spec fn answers_in(entries: [Entry]) -> [Answer] {
       and last is :ended(ending)
       and ending.outcome is :answered(value) {
     answers_in(earlier) + [Answer { query: request.query.value, value }]
+  } else if last is :reused(reuse) and answers_in(earlier).get(reuse.source - 1) is some(bought) {
+    answers_in(earlier)
+      + [Answer { query: reuse.query.value, value: bought.value, source: reuse.source }]
   } else {
     answers_in(earlier)
   }

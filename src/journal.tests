@@ -10,6 +10,8 @@ const server = `{"server":"http://noise"}`
 
 const answered = `{"ended":{"outcome":{"answered":"4.5"},"at":"1970-01-01T00:00:00.000Z","grace_ms":0,"wait_ms":2000}}`
 
+const reused = `{"reused":{"position":2,"text":"count","cost":30,"source":1}}`
+
 fn history_of(contents: Str) -> History {
   io.make_folders("book")
   io.save(path, contents)
@@ -62,6 +64,17 @@ test "forgetting covers the waits before it, and loses no request" {
   expect history_of("{sent}\n{forgot}\n") fails Damaged { line_number: 2 }
 }
 
+test "a reused answer is read back, and isn't a request" {
+  repeat = Query { ..query, position: 2 }
+  _ = history_of("{sent}\n{answered}\n")
+  save_all([:reused(Reuse { query: Flat(repeat), source: 1 })])
+  expect io.read_text(path) == "{sent}\n{answered}\n{reused}\n"
+
+  (_, history) = open("book")
+  expect history.ledger.answers[1] == ledger.Answer { query: repeat, value: "4.5", source: 1 }
+  expect history.ledger.spent == 30 and history.endings.size == 1
+}
+
 test "a ledger is read back however much it has spent" {
   most = Int.max_value()
   history = history_of("{sent.replace("30", "{most}")}\n{answered}\n")
@@ -87,6 +100,13 @@ test "any other damage is refused, and left as it is" {
     ("{sent}\n\{\"unknown\":1}\n", 2),
     ("{sent}\n{answered}\n{sent}\n{answered}\n", 3),
     ("{sent.replace("30", "-30")}\n", 1),
+    ("{reused}\n", 1),
+    ("{sent}\n{reused}\n", 2),
+    ("{sent}\n{answered}\n{reused}\n{reused}\n", 4),
+    ("{sent}\n{answered}\n{reused.replace("30", "0")}\n", 3),
+    ("{sent}\n{answered}\n{reused.replace("count", "sum x")}\n", 3),
+    ("{sent}\n{answered}\n{reused.replace(":1", ":0")}\n", 3),
+    ("{sent}\n{answered}\n{reused.replace(":1", ":2")}\n", 3),
   )
   expect history_of(contents) fails Damaged { line_number }
   expect peek("book") fails Damaged { line_number }
