@@ -228,11 +228,7 @@ fn show_plan(options: Options) -> u8 {
   sends = planned.send_count()
   seconds =
     sender.seconds_to_send(sends, options.limits(), history, options.forget_wait, Clock.now())
-  var exit_code: u8 = if sends < planned.unanswered_count() {
-    Ending.over_budget.exit_code
-  } else {
-    0
-  }
+  var exit_code: u8 = if planned.stops_at_budget() { Ending.over_budget.exit_code } else { 0 }
 
   io.write_stdout(report.plan_header + report.plan_rows(planned)) catch e {
     exit_code =

@@ -9,13 +9,19 @@ pub type State = answered | held | new
 pub data Row {
   query: Query,
   state: State,
+  is_reused: Bool,  // It has taken another query's answer, or would with budget enough.
   will_send: Bool,
   total_spent: i128,
   remaining: i128,
   repeats: Position?,
 }
 
-// `dropped` has the held queries that the file no longer has in their places, oldest hold first.
+pub fn Row.cost(self) -> Micros {
+  if @is_reused { 0 } else { @query.cost }
+}
+
+// `dropped` has the held queries that won't be sent again, oldest hold first. The file no longer
+// has them in their places, or they reuse an answer.
 pub data Plan { rows: List<Row>, dropped: List<Query>, budget_needed: i128 }
 
 spec fn cost_of(some_queries: [Query]) -> Int { some_queries.sum(query => query.cost) }
@@ -30,7 +36,7 @@ pub spec fn fits(queue: [Query], accounts: Ledger) -> Bool {
     and (every index, answer in accounts.answers { queue.get(index) == answer.query })
 }
 
-pub fn of(accounts: Ledger, queue: [Query], budget: Micros) -> Plan {
+pub fn of(accounts: Ledger, queue: [Query], budget: Micros, reuse: Bool = false) -> Plan {
   proved require fits(queue, accounts)
 
   claim result.dropped == dropped_from(queue, accounts.held)
@@ -52,20 +58,25 @@ pub fn of(accounts: Ledger, queue: [Query], budget: Micros) -> Plan {
     }
   }
 
-  dropped = accounts.held.filter(sent => queue.get(sent.position - 1) != sent)
+  reused = which_are_reused(accounts, queue, reuse)
+  dropped =
+    accounts.held.filter(sent => queue.get(sent.position - 1) != sent or reused[sent.position - 1])
   dropped_total = dropped.sum(query => i128(query.cost))
   first_positions = first_position_of_each_text(queue + dropped)
 
   var rows = List<Row>(), total_spent: i128 = 0
-  for query in queue {
-    state = state_of(query, accounts)
-    total_spent += query.cost
+  for index, query in queue {
+    is_reused = reused[index]
+    state = state_of(query, is_reused, accounts)
+    if not is_reused { total_spent += query.cost }
     remaining = budget - total_spent - dropped_total
     first = first_positions[query.text]
     rows.push(Row {
       query,
       state,
-      will_send: state is not :answered and remaining >= 0,  // `remaining` never rises again.
+      is_reused,
+      // `remaining` never rises again.
+      will_send: state is not :answered and not is_reused and remaining >= 0,
       total_spent,
       remaining,
       repeats: if first < query.position { first } else { none },
@@ -75,8 +86,16 @@ pub fn of(accounts: Ledger, queue: [Query], budget: Micros) -> Plan {
   Plan { rows, dropped, budget_needed: total_spent + dropped_total }
 }
 
-fn state_of(query: Query, accounts: Ledger) -> State {
+// A query that's answered stays as it is, whatever `reuse` says.
+fn which_are_reused(accounts: Ledger, queue: [Query], reuse: Bool) -> List<Bool> {
+  to_come = queries.sources(queue, reuse)[accounts.answers.size..]
+  accounts.answers.map(answer => answer.source is not none)
+    + to_come.map(source => source is not none)
+}
+
+fn state_of(query: Query, is_reused: Bool, accounts: Ledger) -> State {
   if query.position <= accounts.answers.size { return :answered }
+  if is_reused { return :new }
 
   // A run never gets past an unanswered query, so none after the first can be held.
   if query.position == accounts.answers.size + 1 and accounts.held.has(query) {
@@ -111,6 +130,10 @@ fn first_position_of_each_text(asked: [Query]) -> Map<Text, Position> {
 pub fn Plan.unanswered_count(self) -> Size { @rows.count(row => row.state is not :answered) }
 
 pub fn Plan.send_count(self) -> Size { @rows.count(row => row.will_send) }
+
+pub fn Plan.stops_at_budget(self) -> Bool {
+  @rows.any(row => row.state is not :answered and not row.is_reused and not row.will_send)
+}
 
 // Takes the ledger through the file as a run does whose server answers every request. It allows
 // just the queries that the plan would send, and has the plan's total after each.

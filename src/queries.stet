@@ -56,3 +56,17 @@ pub fn parse(file: Str) -> List<Query> {
 }
 
 fn parse_cost(digits: Str) -> Micros? { Micros.of(try digits.parse_digits(10)) }
+
+// For each query, the position whose answer it's to take, if any: with `reuse`, that of the first
+// query that matches it. A run answers in file order, so it has that answer by then.
+pub fn sources(queue: [Query], reuse: Bool) -> List<Position?> {
+  if not reuse { return List.filled(queue.size, none) }
+
+  var firsts = Map<(Text, Micros), Position>(), found = List<Position?>()
+  for query in queue {
+    first = firsts.get_or_insert((query.text, query.cost), query.position)
+    found.push(if first < query.position { first } else { none })
+  }
+
+  found
+}

@@ -39,3 +39,9 @@ test "a change anywhere in a long text changes the key" {
   query = Query { position: 1, text, cost: 5 }
   expect Query { ..query, text: "{text[..at]}y{text[at + 1..]}" }.key() != query.key()
 }
+
+test "a query's source is the first one with exactly its text and cost" {
+  queue = parse("5 a\n7 a\n5 A\n# again\n05  a \n7 a\n5 a\n0 a\n0 a")
+  expect sources(queue, true) == [none, none, none, 1, 2, 1, none, 7]
+  expect sources(queue, false) == List.filled(8, none)
+}

@@ -53,7 +53,7 @@ pub fn plan_rows(planned: Plan) -> Text {
     writer.write_row([
       "{row.query.position}",
       row.query.text,
-      "{row.query.cost}",
+      "{row.cost()}",
       row.state.name,
       if row.will_send { "yes" } else { "no" },
       "{row.total_spent}",
