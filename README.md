@@ -26,6 +26,17 @@ Spending is recorded in the `--ledger` folder. Keep one folder and one file for 
 
 `--timeout` (10s) limits each request, and `--tries` (5) is how often a query may fail before the run stops.
 
+## Reusing an answer
+With `--reuse`, a query with exactly the text and cost of an answered one takes the earliest such answer, and isn't sent. Without it, or at another cost, a repeat is sent and charged.
+
+    1,count,5,41.5,5
+    paced: query 2 reuses the answer to query 1
+    2,count,0,41.5,5
+
+A reused answer costs nothing, waits for nothing and doesn't count toward the limit. It's saved like any other, so later runs print the same row, with or without `--reuse`. Leave its line in its place in the file, at its written cost.
+
+If an earlier run sent the repeat and got no answer, the server may have charged for it. It still reuses the answer, but its cost stays held.
+
 ## Seeing what a run would spend
 Add `--plan` to a run's options to see what it would do if the server answered every request at once. A plan sends nothing and only reads the ledger, so it also shows how far a run that's going has got.
 
@@ -39,11 +50,12 @@ Add `--plan` to a run's options to see what it would do if the server answered e
 
 | Column | Meaning |
 |-|-|
-| `state` | `answered`, `new`, or `held` if it may have been charged and has no answer, as when it's on its way. A held query that the file no longer has in its place is `dropped`, and comes after the file's rows, oldest hold first |
-| `will_send` | `no` for an answered query, and from the first one that the budget can't cover |
+| `cost` | 0 for a query that has reused an answer, or would with budget enough, here and in every sum. Its `state` is `new` until a run has taken the answer |
+| `state` | `answered`, `new`, or `held` if it may have been charged and has no answer, as when it's on its way. A hold is `dropped` if the file no longer has its query in its place, or that query reuses an answer. Those come after the file's rows, oldest hold first |
+| `will_send` | `no` for a query that's answered or would reuse an answer, and from the first one that the budget can't cover |
 | `total_spent` | The file's costs up to and including this row, whether or not they'd be sent |
 | `remaining` | `--budget`, less `total_spent` and the costs of all dropped queries |
-| `repeats` | The lowest earlier position at which the file, or a dropped query, has the same text. A repeat is still sent and charged |
+| `repeats` | The lowest earlier position at which the file, or a dropped query, has the same text. A repeat is still sent and charged, unless it reuses an answer |
 
 The time is from now until the last `yes` could be sent. It allows for the limit, earlier runs' requests, a wait that's left and a request's time to arrive. The budget that's needed includes dropped queries.
 

@@ -20,7 +20,7 @@ claim never uses Server.ask except [Sender.try_once]
 
 // Nothing else writes a file, or adds to the ledger's.
 claim never uses files except [files.read, journal.open, journal.Journal.save]
-claim never uses journal.Journal.save except [Sender.new, Sender.try_once]
+claim never uses journal.Journal.save except [Sender.new, Sender.try_once, Sender.reuse]
 
 // No run gets a sender without the opening checks.
 claim never uses Sender.new except [start]
@@ -37,6 +37,7 @@ data Options {
   tries: sender.Tries = 5,     // stop when a query has failed this many times
   moved: Bool,                 // this is the ledger's own server, at a new address
   forget_wait: Bool,           // drop every wait that the server asked of earlier runs
+  reuse: Bool,                 // take an earlier answer to the same text and cost, for nothing
   plan: Bool,                  // show what the run would do, and send and save nothing
 }
 
@@ -110,8 +111,10 @@ fn check_history(history: History, options: Options, remote: Server, queue: [Que
   }
 
   if history.ledger.first_conflict(queue) is some(sent) {
+    is_reused = history.ledger.answers.get(sent.position - 1)?.source is not none
+    verb = if is_reused { "answered" } else { "sent" }
     fail cannot_start(
-      "query {sent.position} was sent as {sent.text} at a cost of {sent.cost}, and has to stay that way"
+      "query {sent.position} was {verb} as {sent.text} at a cost of {sent.cost}, and has to stay that way"
     )
   }
 }
@@ -168,7 +171,7 @@ fn explain(stop: sender.Stop, query: Query, remaining: Int) -> Failure {
 }
 
 // Prints the answers that earlier runs got, and then each new one as it comes.
-fn send_queue(edit sending: Sender, queue: [Query], budget: queries.Micros) {
+fn send_queue(edit sending: Sender, queue: [Query], budget: queries.Micros, reuse: Bool) {
   // Each new answer is to the file's query in that place, and success means that none is left.
   claim every index in old sending.ledger.answers.size..sending.ledger.answers.size {
     queue.get(index) == sending.ledger.answers[index].query
@@ -177,8 +180,14 @@ fn send_queue(edit sending: Sender, queue: [Query], budget: queries.Micros) {
   claim if succeeds { sending.ledger.answers.size == queue.size }
 
   print(report.header + report.rows(sending.ledger, 0))
+  sources = queries.sources(queue, reuse)
   for query in queue[sending.ledger.answers.size..] {
-    sending.answer(query) catch e {
+    {
+      match sources[query.position - 1] {
+        some(source) => sending.reuse(query, source)
+        none => sending.answer(query)
+      }
+    } catch e {
       fail match e {
         sender.Stop(stop) => explain(stop, query, sending.ledger.remaining_for(query, budget))
         io.Error(cause) => cannot_write_ledger(cause)
@@ -199,7 +208,7 @@ fn run(options: Options) -> u8 {
 
   queue = read_queue(options.file.path())
   var sending = start(options, queue), exit_code: u8 = 0
-  send_queue(edit sending, queue, options.budget) catch failure {
+  send_queue(edit sending, queue, options.budget, options.reuse) catch failure {
     exit_code = report_failure(failure)
   }
 
@@ -208,9 +217,11 @@ fn run(options: Options) -> u8 {
 
 // Makes the same checks as `run`, in the same order.
 fn show_plan(options: Options) -> u8 {
-  // A plan is of the analyst's budget, and of a file that fits the ledger.
-  claim before plan.of(accounts, queue, budget) {
-    budget == options.budget and Ledger.first_conflict(accounts, queue) returned none
+  // A plan is of the analyst's options, and of a file that fits the ledger.
+  claim before plan.of(accounts, queue, budget, reuse) {
+    budget == options.budget
+      and reuse == options.reuse
+      and Ledger.first_conflict(accounts, queue) returned none
   }
 
   // Nothing is printed from a ledger until it has passed the opening checks.
@@ -224,7 +235,7 @@ fn show_plan(options: Options) -> u8 {
   history = saved else History { ledger: Ledger.new() }
   check_history(history, options, remote, queue)
 
-  planned = plan.of(history.ledger, queue, options.budget)
+  planned = plan.of(history.ledger, queue, options.budget, options.reuse)
   sends = planned.send_count()
   seconds =
     sender.seconds_to_send(sends, options.limits(), history, options.forget_wait, Clock.now())

@@ -991,3 +991,148 @@ test "after any earlier runs, a run does what its plan says, when it says" (
 }
 
 fn number(digits: Str) -> Int { digits.to_int() else panic("{digits} isn't a number") }
+
+// ## Reusing answers
+
+// The ledger's lines for one request, which has ended.
+fn request_lines(position: Int, text: Str, cost: Int, outcome: Str, wait_ms: Int = 0) -> Text {
+  sent = "\"position\":{position},\"text\":\"{text}\",\"cost\":{cost},\"timeout_ms\":500"
+  ended = "\"outcome\":{outcome},\"at\":\"{Clock.now()}\",\"grace_ms\":0,\"wait_ms\":{wait_ms}"
+  "\{\"sent\":\{{sent}}}\n\{\"ended\":\{{ended}}}\n"
+}
+
+// The ledger has bought 41.5 for query 1, which is `5 count`, and then has the lines `later`.
+fn write_ledger_with_count(later: Str) {
+  first = request_lines(1, "count", 5, `{"answered":"41.5"}`)
+  write_file("book/ledger.jsonl", `{"server":"http://127.0.0.1:9"}` + "\n{first}{later}")
+}
+
+// Nothing listens at this address.
+fn run_offline(budget: Int, more: Str = "") -> CommandResult {
+  run_command(
+    "queries --server http://127.0.0.1:9 --ledger book --budget {budget} --limit 1 --window 60s --tries 1 {more}"
+  )
+}
+
+test "answers are reused during a wait and with no budget left, and later runs keep them" {
+  with_queries("5 count\n20 sum x\n# second table\n5 count\n20 sum x\n", () => {
+    write_ledger_with_count(request_lines(2, "sum x", 20, `{"answered":"900"}`, mistaken_wait_ms))
+    expect run_offline(25, "--reuse --plan") == CommandResult {
+      stdout: plan_text([
+        "1,count,5,answered,no,5,20,",
+        "2,sum x,20,answered,no,25,0,",
+        "3,count,0,new,no,25,0,1",
+        "4,sum x,0,new,no,25,0,2",
+      ]),
+      stderr: plan_summary("0 of 2", 0, 25),
+    }
+
+    bought = report.header + "1,count,5,41.5,5\n2,sum x,20,900,25\n"
+    plain = run_offline(25)
+    expect plain.exit_code == 1 and plain.stdout == bought
+    expect plain.stderr.contains("stopped before query 3")
+
+    stdout = bought + "3,count,0,41.5,25\n4,sum x,0,900,25\n"
+    summary = "paced: answered 4 of 4, and spent 25 of 25 micro-units\n"
+    expect run_offline(25, "--reuse") == CommandResult {
+      stdout,
+      stderr: "paced: query 3 reuses the answer to query 1\n"
+        + "paced: query 4 reuses the answer to query 2\n{summary}",
+    }
+
+    expect run_offline(25, each("", "--reuse")) == CommandResult { stdout, stderr: summary }
+    expect run_offline(30, "--plan") == CommandResult {
+      stdout: plan_text([
+        "1,count,5,answered,no,5,25,",
+        "2,sum x,20,answered,no,25,5,",
+        "3,count,0,answered,no,25,5,1",
+        "4,sum x,0,answered,no,25,5,2",
+      ]),
+      stderr: plan_summary("0 of 0", 0, 25),
+    }
+
+    write_file("queries", "5 count\n20 sum x\n0 count\n20 sum x\n")
+    expect run_offline(25, "--reuse") == CommandResult {
+      exit_code: 2,
+      stderr: "paced: query 3 was answered as count at a cost of 5, and has to stay that way\n",
+    }
+  })
+}
+
+test "the earliest answer is reused even if the budget is overspent, up to where the run stops" {
+  with_queries("5 count\n5 count\n5 count\n7 count\n5 count\n", () => {
+    write_ledger_with_count(request_lines(2, "count", 5, `{"answered":"38"}`))
+    expect run_offline(8, "--reuse") == CommandResult {
+      exit_code: 1,
+      stdout: report.header + "1,count,5,41.5,5\n2,count,5,38,10\n3,count,0,41.5,10\n",
+      stderr: "paced: query 3 reuses the answer to query 1\n"
+        + "paced: stopped before query 4, which costs 7 with -2 remaining\n"
+        + "paced: answered 3 of 5, and spent 10 of 8 micro-units\n",
+    }
+  })
+}
+
+test "a plan counts on answers that the same run would get, or would with budget enough" {
+  with_queries("5 count\n5 count\n10 sum x\n5 count\n6 count\n10 sum x\n6 count\n", () => {
+    expect run_offline(15, "--reuse --plan") == CommandResult {
+      exit_code: 1,
+      stdout: plan_text([
+        "1,count,5,new,yes,5,10,",
+        "2,count,0,new,no,5,10,1",
+        "3,sum x,10,new,yes,15,0,",
+        "4,count,0,new,no,15,0,1",
+        "5,count,6,new,no,21,-6,1",
+        "6,sum x,0,new,no,21,-6,3",
+        "7,count,0,new,no,21,-6,1",
+      ]),
+      stderr: no_ledger + plan_summary("2 of 7", 60, 21),
+    }
+  })
+}
+
+test "a reused answer doesn't count toward the limit, in its own run or the next" {
+  with_queries("30 count\n30 count\n", () => {
+    if each(false, true) {
+      expect run_command(arguments(more: "--reuse")).exit_code == 0
+    }
+
+    write_file("queries", three_queries)
+    process = start_command(arguments(more: "--reuse"))
+    expect process.wait_for_exit(1s) == 0 and Peers.arrivals.size == 2 and Peers.total() == 70
+    expect process.stdout()
+      == report.header + "1,count,30,5.5,30\n2,count,0,5.5,30\n3,sum age,40,7.5,70\n"
+  })
+}
+
+test "a repeat that may have been charged reuses the answer, and its cost stays held" {
+  with_queries("5 count\n5 count\n1 sum x\n", () => {
+    request = request_lines(2, "count", 5, `"maybe_charged"`)
+    write_ledger_with_count(each(request, "{request.lines()[0]}\n"))  // A kill cut the second off.
+    expect run_offline(10, "--reuse --plan") == CommandResult {
+      exit_code: 1,
+      stdout: plan_text([
+        "1,count,5,answered,no,5,0,",
+        "2,count,0,new,no,5,0,1",
+        "3,sum x,1,new,no,6,-1,",
+        "2,count,5,dropped,no,,,",
+      ]),
+      stderr: plan_summary("0 of 2", 0, 11),
+    }
+
+    for more in ["--reuse", ""] {
+      run = run_offline(10, more)
+      expect run.exit_code == 1
+      expect run.stdout == report.header + "1,count,5,41.5,5\n2,count,0,41.5,5\n"
+      expect run.stderr.contains("spent 5 of 10 micro-units, with 5 more held")
+    }
+  })
+}
+
+test "another server's answer isn't reused" {
+  with_queries("5 count\n5 count\n", () => {
+    write_ledger_with_count("")
+    saved = read_file("book/ledger.jsonl")
+    run = run_command(arguments(more: "--reuse"))
+    expect run.exit_code == 2 and run.stdout == "" and read_file("book/ledger.jsonl") == saved
+  })
+}

@@ -1,14 +1,15 @@
 // Takes a query through its tries: reserve the cost, wait for a turn, write it down, send, settle.
+// Or gives it an earlier query's answer, which only has to be written down.
 import backoff
 import format { Flat }
 import tasks
 import ./journal {
-  Ending, Entry, History, Journal, Request, address_in, endings_in, forgotten_in, is_in_doubt,
-  shows,
+  Ending, Entry, History, Journal, Request, Reuse, address_in, endings_in, forgotten_in,
+  is_in_doubt, shows,
 }
 import ./ledger { Ledger }
 import ./pacer { MaxRequests, Pacer, WindowLength }
-import ./queries { Micros, Query }
+import ./queries { Micros, Position, Query }
 import ./server { Reply, Server }
 
 const first_retry_delay = 1s
@@ -208,6 +209,16 @@ pub fn seconds_to_send(
 
   micros = first_round_micros + i128(later_rounds) * window
   micros.div_round(1s.micros(), :half_up) else never
+}
+
+// Gives the first unanswered query the answer that was bought at `source`. That's no request, so
+// neither the budget nor the pacer has a say.
+pub fn Sender.reuse(edit self, query: Query, source: Position) {
+  require @ledger.can_reuse(query, source)
+
+  @journal.save(:reused(Reuse { query: Flat(query), source }))
+  @ledger.reuse(query, source)
+  Log.line("paced: query {query.position} reuses the answer to query {source}")
 }
 
 // Sends the first unanswered query until it has an answer, which is in the ledger when this
