@@ -10,12 +10,14 @@ import server/scenarios {
 with scenarios
 
 // `charges` has the cost that each key was charged, and `charged_at` the peers that charged any.
-// Each answer asks for `wait`, and `paused_until` is when the last of those ends.
+// Each answer asks for `wait`, and `paused_until` is when the last of those ends. With `varies`, an
+// answer ends in its query's position, so that no two are the same.
 shared type NoisyServer {
   charges: Map<Text, Int> = Map(),
   charged_at: Set<Text> = Set(),
   arrivals: List<MonotonicTime> = [],
   keys: List<Text> = [],  // one for each arrival
+  varies: Bool = false,
   wait: Duration? = none,
   paused_until: MonotonicTime = MonotonicTime.distant_past(),
 }
@@ -41,7 +43,8 @@ NoisyServer is Peers {
     expect @total() <= 100  // No test has a larger budget.
 
     expect Clock.monotonic() >= @paused_until
-    body = "\{\"answer\":{query.size}.5,\"already_charged\":{was_charged}}"
+    noise = if @varies { key.cut('-').0 } else { "" }
+    body = "\{\"answer\":{query.size}.5{noise},\"already_charged\":{was_charged}}"
     pause = @wait else return FakeResponse { body }
     @paused_until = Clock.monotonic() + pause
     FakeResponse { body, headers: [("retry-after", "{pause.seconds()}")] }
@@ -959,35 +962,47 @@ test "after any earlier runs, a run does what its plan says, when it says" (
     command = at_peer(next.peer.name, "{moved} {forget_wait}")
       .replace("--budget 100 --limit 2", "--budget {next.budget} --limit {next.limit}")
 
-    (changes, earlier, started) = (disk_changes(), Peers.keys.size, Clock.monotonic())
-    planned = run_command("{command} --plan")
-    expect disk_changes() == changes and Peers.keys.size == earlier
-
-    real = run_command(command)
-    expect real.exit_code == planned.exit_code
-    if real.exit_code == 2 {
-      expect real == planned
-      return
-    }
-
-    rows = cells_of(planned.stdout)
-    sent = rows.filter(row => row[4] == "yes")
-    expect Peers.keys[earlier..]
-      == sent.map(row => Query { position: number(row[0]), text: row[1], cost: 0 }.key())
-
-    // Each answer has its plan's position, query, cost and total.
-    answered = rows.filter(row => row[3] == "answered") + sent
-    expect cells_of(real.stdout).map(row => row[..3] + [row[4]])
-      == answered.map(row => row[..3] + [row[5]])
-    if sent.last() is some(last) {
-      accounts = saved_ledger()
-      expect number(last[6]) == next.budget - accounts.spent - accounts.held_total()
-    }
-
-    seconds = planned.stderr.cut_text(", in ").1?.cut('s').0 else panic("a plan has no time")
-    took = if sent.is_empty() { 0s } else { Peers.arrivals[Peers.arrivals.size - 1] - started }
-    expect (took - 1s * number(seconds)).abs() < 1s
+    expect_run_to_keep_to_plan(command, next.budget)
   })
+}
+
+fn expect_run_to_keep_to_plan(command: Str, budget: Int) {
+  (changes, earlier, started) = (disk_changes(), Peers.keys.size, Clock.monotonic())
+  planned = run_command("{command} --plan")
+  expect disk_changes() == changes and Peers.keys.size == earlier
+
+  real = run_command(command)
+  expect real.exit_code == planned.exit_code
+  if real.exit_code == 2 {
+    expect real == planned
+    return
+  }
+
+  rows = cells_of(planned.stdout)
+  sent = rows.filter(row => row[4] == "yes")
+  expect Peers.keys[earlier..]
+    == sent.map(row => Query { position: number(row[0]), text: row[1], cost: 0 }.key())
+
+  // Each answer has its plan's position, query, cost and total. The run stops at the first query
+  // that isn't answered, to be sent or a repeat to be reused.
+  lines = (read_file("queries") else panic("there's no file")).lines().map(line => Text(line))
+  var answered = List<List<Text>>()
+  for index, row in rows.first_items(lines.size) {
+    will_reuse = command.contains("--reuse") and lines[..index].has(lines[index])
+    if row[3] != "answered" and row[4] != "yes" and not will_reuse { break }
+    answered.push(row)
+  }
+
+  expect cells_of(real.stdout).map(row => row[..3] + [row[4]])
+    == answered.map(row => row[..3] + [row[5]])
+  if sent.last() is some(last) {
+    accounts = saved_ledger()
+    expect number(last[6]) == budget - accounts.spent - accounts.held_total()
+  }
+
+  seconds = planned.stderr.cut_text(", in ").1?.cut('s').0 else panic("a plan has no time")
+  took = if sent.is_empty() { 0s } else { Peers.arrivals[Peers.arrivals.size - 1] - started }
+  expect (took - 1s * number(seconds)).abs() < 1s
 }
 
 fn number(digits: Str) -> Int { digits.to_int() else panic("{digits} isn't a number") }
@@ -1090,6 +1105,8 @@ test "a plan counts on answers that the same run would get, or would with budget
   })
 }
 
+const rows_with_reuse = report.header + "1,count,30,5.5,30\n2,count,0,5.5,30\n3,sum age,40,7.5,70\n"
+
 test "a reused answer doesn't count toward the limit, in its own run or the next" {
   with_queries("30 count\n30 count\n", () => {
     if each(false, true) {
@@ -1099,8 +1116,7 @@ test "a reused answer doesn't count toward the limit, in its own run or the next
     write_file("queries", three_queries)
     process = start_command(arguments(more: "--reuse"))
     expect process.wait_for_exit(1s) == 0 and Peers.arrivals.size == 2 and Peers.total() == 70
-    expect process.stdout()
-      == report.header + "1,count,30,5.5,30\n2,count,0,5.5,30\n3,sum age,40,7.5,70\n"
+    expect process.stdout() == rows_with_reuse
   })
 }
 
@@ -1134,5 +1150,89 @@ test "another server's answer isn't reused" {
     saved = read_file("book/ledger.jsonl")
     run = run_command(arguments(more: "--reuse"))
     expect run.exit_code == 2 and run.stdout == "" and read_file("book/ledger.jsonl") == saved
+  })
+}
+
+test "two runs at once reuse an answer once" {
+  with_queries(three_queries, () => {
+    command = arguments(more: "--reuse")
+    runs = simulate(only: [], () => tasks.map_index(2, _ => run_command(command)))
+    expect runs.any(run => run.exit_code == 0 and run.stdout == rows_with_reuse)
+    expect runs.sum(run => run.stderr.count("reuses")) == 1 and Peers.arrivals.size == 2
+  })
+}
+
+test "whatever fails, a repeat reuses its answer and is never sent" {
+  set_time_limit(120s)
+  with_queries(three_queries, () => {
+    set_peer_deadline("noise", 10s)
+    first = simulate(() => run_command(arguments(more: "--reuse")))
+
+    // What was printed was saved, so it's there for a run that neither reuses nor sends.
+    expect run_command(arguments(budget: 0)).stdout.contains("2,count,0,")
+      or not first.stdout.contains("2,count,0,")
+
+    last = run_command(arguments(more: "--reuse"))
+    expect last.exit_code == 0 and last.stdout == rows_with_reuse
+    expect Peers.total() == 70 and not Peers.keys.any(key => key.starts_with("2-"))
+  })
+}
+
+table Line   | text: Str {
+  count      | "20 count\n"
+  dear_count | "35 count\n"
+  free_count | "0 count\n"
+  sum        | "20 sum age\n"
+}
+
+// The analyst adds a table's queries to the file, and runs it.
+data Sitting { added: Lines, reuse: Bool, trouble: Trouble, finish: Finish }
+type Lines = List<Line> where it.size <= 3
+type Sittings = List<Sitting> where it.size <= 5
+
+// The fake server itself checks the budget.
+test "as a file grows, a reused answer is the server's earliest, and no charge is lost" (
+  sittings: Sittings,
+  budget: Budget,
+  reuse: Bool,
+) {
+  set_time_limit(120s)
+  with_queries("", () => {
+    Peers.varies = true
+    var file = "", printed = ""
+    for sitting in sittings {
+      file += sitting.added.map(line => line.text).join("")
+      write_file("queries", file)
+      set_peer("noise", response_for(sitting.trouble), optional: true)
+      earlier = Peers.keys.size
+      more = if sitting.reuse { "--reuse" } else { "" }
+      output = run_until(sitting.finish, arguments(more: "--tries 1 {more}"))
+      wait(10s)  // Whatever is still on its way arrives.
+
+      expect output.starts_with(printed) or printed.starts_with(output)  // No answer changes.
+      if output.size > printed.size { printed = output }
+      for key in Peers.keys[earlier..] {
+        index = number(key.cut('-').0) - 1
+        expect not sitting.reuse or file.lines().find(file.lines()[index]) == index
+      }
+    }
+
+    // The file ends with a repeat of each line.
+    file += file
+    write_file("queries", file)
+    set_peer("noise", :ok, optional: true)
+    expect_run_to_keep_to_plan(arguments(budget, if reuse { "--reuse" } else { "" }), budget)
+
+    (accounts, queue, lines) = (saved_ledger(), queries.parse(file), file.lines())
+    expect (report.header + report.rows(accounts, 0)).starts_with(printed)
+    for index, answer in accounts.answers {
+      bought =
+        queue[if answer.source is none { index } else { lines.find(lines[index]) else never }]
+      expect answer.value == "{bought.text.size}.5{bought.position}"
+      expect Peers.charges.get(bought.key()) == bought.cost
+    }
+
+    expect accounts.spent <= Peers.total() <= accounts.spent + accounts.held_total() <= 100
+    expect Peers.kept_to_limit()
   })
 }

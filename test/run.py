@@ -157,9 +157,35 @@ def test_long_plan():
     ), summary
 
 
+def test_long_file_of_repeats():
+    count, distinct = 20_000, 100
+    queries = [(7, f"count where id = {n % distinct}") for n in range(count)]
+    arguments = command("repeats", queries, f"--budget {7 * distinct} --limit {distinct} --window 1h --timeout 60s")
+    planned, summary = plan([*arguments, "--reuse"], 0)
+    assert f"would send {distinct} of {count} unanswered queries, in 0s" in summary, summary
+
+    first = subprocess.run([*arguments, "--reuse"], capture_output=True, text=True, timeout=300)
+    assert first.returncode == 0 and len(arrivals) == distinct, first.stderr[-1000:]
+    assert first.stderr.splitlines()[:-1] == [
+        f"paced: query {n + 1} reuses the answer to query {n % distinct + 1}" for n in range(distinct, count)
+    ]
+    for row, expected in zip(csv.DictReader(first.stdout.splitlines()), planned, strict=True):
+        assert row.pop("answer") == f"{len(row['query'])}.5" and row.items() <= expected.items(), row
+
+    second = subprocess.run(arguments, capture_output=True, text=True, timeout=60)
+    assert second.returncode == 0 and second.stdout == first.stdout and len(arrivals) == distinct
+
+
 server = http.server.ThreadingHTTPServer(("127.0.0.1", int(os.environ["PORT"])), NoisyServer)
 threading.Thread(target=server.serve_forever, daemon=True).start()
-for test in [test_bad_day, test_moved_during_a_mistaken_wait, test_long_file, test_plans_during_a_run, test_long_plan]:
+for test in [
+    test_bad_day,
+    test_moved_during_a_mistaken_wait,
+    test_long_file,
+    test_plans_during_a_run,
+    test_long_plan,
+    test_long_file_of_repeats,
+]:
     arrivals.clear()
     charges.clear()
     test()
