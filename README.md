@@ -95,7 +95,7 @@ Only the first 64 KiB of a body is read. `Retry-After` is honored on any respons
 
 ## What's proved
 **Spending**
-- The ledger's total is the sum of the costs of the answered queries, each counted once and in file order. A query that's in doubt has its cost held once.
+- The ledger's total is the sum of the costs of the answered queries, each counted once and in file order, where a reused answer costs 0. A query that's in doubt has its cost held once.
 - A query is only sent if `--budget` covers it on top of all that the ledger has as spent or held. The ledger allows the next query whenever the budget does cover it.
 - The ledger has just the answers and holds that its saved entries show, when a run starts and after every try. By those entries, a query that may have been charged stays answered or held unless the server says that it has no charge. Reading the file's lines as entries is only tested.
 - A request is only taken to have charged nothing if it never left, or got a 4xx other than 408 or 409. Only a 200 is taken as an answer. Reading a response's body, and so whether it says that there's no charge, is only tested.
@@ -104,6 +104,11 @@ Only the first 64 KiB of a body is read. `Retry-After` is honored on any respons
 **Queries**
 - A query's key depends only on its text and its position, and different positions give different keys. Every request carries its query's key, text and cost, and the HTTP client is told not to repeat it.
 - Each answer is recorded for the file's query in that place. Sending only starts if every answered query is still in its place, and none that's in doubt, in a place with no answer yet, has been repriced or moved down. That check refuses no other file.
+
+**Reused answers**
+- A reused answer has just the value that the ledger has as bought for an earlier query with the same text and cost, in the run that takes it and when it's read back.
+- Reusing an answer sends nothing, changes neither what's spent nor what's held, and adds nothing to the pacer's count. The answer is taken just if its entry is saved.
+- With `--reuse`, no query is sent that has the text and cost of an earlier one in the file, and any answer that the run gives it is the earliest one's. No other query takes an earlier answer, and none does without `--reuse`.
 
 **The server**
 - If a ledger has answers or holds and belongs to another address, nothing is sent and no answer is printed without `--moved`. Working out an address from `--server`, and so which spellings are the same, is only tested.
@@ -127,15 +132,15 @@ These five are proved separately, and of the clocks' readings. That they add up 
 **A plan**
 - With `--plan`, nothing is sent, and no file or folder is made or changed.
 - A ledger that a plan has read has just the answers and holds that its saved entries show. Rows are only worked out for a file that fits it, by the check that a run makes.
-- Each row's `state`, `will_send`, `total_spent`, `remaining` and `repeats` are as described above, and so are the dropped queries and the budget that's needed. That's of the values. Printing them, and the order of dropped queries, are only tested.
-- If every request is answered, the ledger's own budget check lets through just the queries marked `yes`, and its total after each is that row's `total_spent`. That the whole program then sends just those, and has the plan's exit code, is only tested.
+- Each row's `cost`, `state`, `will_send`, `total_spent`, `remaining` and `repeats` are as described above, and so are the dropped queries and the budget that's needed. That's of the values. Printing them, and the order of dropped queries, are only tested.
+- If every request is answered, the ledger's own budget check lets through just the queries marked `yes`, each reuse before the run stops finds its answer, and the ledger's total after each of those is that row's `total_spent`. That the whole program then sends just those, and has the plan's exit code, is only tested.
 
 ## What's checked as it runs
-The program stops with a panic if it's about to send any query but the first unanswered one, or finds that a request it has sent didn't fit in the window.
+The program stops with a panic if it's about to send any query but the first unanswered one, or to save a reuse that the ledger wouldn't accept, or finds that a request it has sent didn't fit in the window.
 
 ## What's only tested
 - Reading the query file, the ledger's file, and a response's body and `Retry-After`. Also the names in a request's JSON, and that different texts have different keys.
-- That the program gets on with its work: it retries, waits no longer than it has to, and accepts the ledger that it wrote. So also that it accepts an address when it should, and that `--forget-wait` does end a wait.
+- That the program gets on with its work: it retries, waits no longer than it has to, and accepts the ledger that it wrote. So also that it accepts an address when it should, that `--forget-wait` does end a wait, and that a reuse waits for nothing and needs no budget.
 - That a run which exits 2 changes neither the address nor a wait, and that nothing from a `?` on is saved or shown in the refusal.
 - What's printed, and the exit codes.
 - A plan's time and its counts, that it's refused in a run's words, and that it works on a read-only ledger or beside a run.

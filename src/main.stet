@@ -172,12 +172,23 @@ fn explain(stop: sender.Stop, query: Query, remaining: Int) -> Failure {
 
 // Prints the answers that earlier runs got, and then each new one as it comes.
 fn send_queue(edit sending: Sender, queue: [Query], budget: queries.Micros, reuse: Bool) {
+  proved require every index, query in queue { query.position == index + 1 }
+
   // Each new answer is to the file's query in that place, and success means that none is left.
   claim every index in old sending.ledger.answers.size..sending.ledger.answers.size {
     queue.get(index) == sending.ledger.answers[index].query
   }
 
   claim if succeeds { sending.ledger.answers.size == queue.size }
+
+  // With `reuse`, no repeat is sent, and each takes the earliest answer. No other query takes one.
+  claim before Sender.answer(_, query) {
+    not reuse or not queries.is_repeat(queue, query.position - 1)
+  }
+
+  claim every index in old sending.ledger.answers.size..sending.ledger.answers.size {
+    queries.is_source(sending.ledger.answers[index].source, queue, index, reuse)
+  }
 
   print(report.header + report.rows(sending.ledger, 0))
   sources = queries.sources(queue, reuse)
@@ -205,6 +216,7 @@ fn report_failure(failure: Failure) -> u8 {
 fn run(options: Options) -> u8 {
   // Nothing is printed from a ledger until it has passed the opening checks.
   claim before io.write_stdout(_) { start returned _ }
+  claim before send_queue(_, _, _, reuse) { reuse == options.reuse }
 
   queue = read_queue(options.file.path())
   var sending = start(options, queue), exit_code: u8 = 0

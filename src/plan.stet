@@ -17,6 +17,8 @@ pub data Row {
 }
 
 pub fn Row.cost(self) -> Micros {
+  claim result == total_of([self])
+
   if @is_reused { 0 } else { @query.cost }
 }
 
@@ -26,8 +28,24 @@ pub data Plan { rows: List<Row>, dropped: List<Query>, budget_needed: i128 }
 
 spec fn cost_of(some_queries: [Query]) -> Int { some_queries.sum(query => query.cost) }
 
-spec fn dropped_from(queue: [Query], held: [Query]) -> [Query] {
-  held.filter(sent => queue.get(sent.position - 1) != sent)
+spec fn total_of(rows: [Row]) -> Int {
+  rows.sum(row => if row.is_reused { 0 } else { row.query.cost })
+}
+
+spec fn dropped_from(rows: [Row], held: [Query]) -> [Query] {
+  held.filter(sent => not is_still_asked(sent, rows))
+}
+
+spec fn is_still_asked(sent: Query, rows: [Row]) -> Bool {
+  rows.get(sent.position - 1) is some(row) and row.query == sent and not row.is_reused
+}
+
+spec fn is_reused_at(index: Int, accounts: Ledger, queue: [Query], reuse: Bool) -> Bool {
+  if index < accounts.answers.size {
+    accounts.answers[index].source is not none
+  } else {
+    reuse and queries.is_repeat(queue, index)
+  }
 }
 
 // The file has every answered query in its place, as it does if `Ledger.first_conflict` allows it.
@@ -39,15 +57,17 @@ pub spec fn fits(queue: [Query], accounts: Ledger) -> Bool {
 pub fn of(accounts: Ledger, queue: [Query], budget: Micros, reuse: Bool = false) -> Plan {
   proved require fits(queue, accounts)
 
-  claim result.dropped == dropped_from(queue, accounts.held)
-  claim result.budget_needed == cost_of(queue) + cost_of(result.dropped)
+  claim result.dropped == dropped_from(result.rows, accounts.held)
+  claim result.budget_needed == total_of(result.rows) + cost_of(result.dropped)
   claim result.rows.size == queue.size and every index, row in result.rows {
     row.query == queue[index]
       and (row.state is :answered) == (index < accounts.answers.size)
-      and (row.state is :held) == accounts.held.has(row.query)
-      and row.total_spent == cost_of(queue[..index + 1])
+      and row.is_reused == is_reused_at(index, accounts, queue, reuse)
+      and (row.state is :held) == (accounts.held.has(row.query) and not row.is_reused)
+      and row.total_spent == total_of(result.rows[..index + 1])
       and row.remaining == budget - row.total_spent - cost_of(result.dropped)
-      and row.will_send == (index >= accounts.answers.size and row.remaining >= 0)
+      and row.will_send
+        == (index >= accounts.answers.size and not row.is_reused and row.remaining >= 0)
   }
 
   claim every row in result.rows {
@@ -88,6 +108,12 @@ pub fn of(accounts: Ledger, queue: [Query], budget: Micros, reuse: Bool = false)
 
 // A query that's answered stays as it is, whatever `reuse` says.
 fn which_are_reused(accounts: Ledger, queue: [Query], reuse: Bool) -> List<Bool> {
+  proved require fits(queue, accounts)
+  claim result.size == queue.size
+  claim every index, is_reused in result {
+    is_reused == is_reused_at(index, accounts, queue, reuse)
+  }
+
   to_come = queries.sources(queue, reuse)[accounts.answers.size..]
   accounts.answers.map(answer => answer.source is not none)
     + to_come.map(source => source is not none)
@@ -136,32 +162,56 @@ pub fn Plan.stops_at_budget(self) -> Bool {
 }
 
 // Takes the ledger through the file as a run does whose server answers every request. It allows
-// just the queries that the plan would send, and has the plan's total after each.
-pub fn a_run_keeps_to_its_plan(take accounts: Ledger, queue: [Query], budget: Micros) -> Bool {
+// just the queries that the plan would send, and has the plan's total after each answer.
+pub fn a_run_keeps_to_its_plan(
+  take accounts: Ledger,
+  queue: [Query],
+  budget: Micros,
+  reuse: Bool,
+) -> Bool {
   proved require fits(queue, accounts)
   claim result
 
-  planned = of(accounts, queue, budget)
+  planned = of(accounts, queue, budget, reuse)
+  sources = queries.sources(queue, reuse)
   first = accounts.answers.size
   for index in first..queue.size {
     invariant accounts.answers.size == index and fits(queue, accounts)
-    invariant dropped_from(queue, accounts.held) == planned.dropped
+    invariant dropped_from(planned.rows, accounts.held) == planned.dropped
+    invariant accounts.spent == total_of(planned.rows[..index])
+    invariant every done, answer in accounts.answers {
+      planned.rows[done].is_reused == (answer.source is not none)
+    }
 
     row = planned.rows[index]
     query = queue[index]
-    prove dropped_from(queue, accounts.held) == accounts.held.filter(other => other != query)
+    if sources[index] is some(source) {
+      prove row.is_reused and row.total_spent == accounts.spent
+      prove accounts.answers[source - 1].source is none
+      prove accounts.can_reuse(query, source)
+      if not accounts.can_reuse(query, source) { return false }
+      accounts.reuse(query, source)
+      if row.will_send or row.total_spent != accounts.spent { return false }
+      continue
+    }
+
+    prove not row.is_reused and row.query == query
+    prove every sent in accounts.held { is_still_asked(sent, planned.rows) == (sent == query) }
+    prove dropped_from(planned.rows, accounts.held) == accounts.held.filter(other => other != query)
     proof cost_without(accounts.held, query)
-    prove accounts.spent == cost_of(queue[..index])
     prove row.total_spent == accounts.spent + query.cost
     charge = accounts.reserve(query, budget) catch _ {
+      prove row.remaining < 0
       prove every later in index..queue.size {
-        cost_of(queue[..later + 1]) >= cost_of(queue[..index + 1])
+        total_of(planned.rows[..later + 1]) >= total_of(planned.rows[..index + 1])
       }
 
+      prove every later in index..queue.size { not planned.rows[later].will_send }
       return planned.rows[index..].all(later => not later.will_send)
     }
 
     accounts.settle(charge, :answered(""))
+    prove row.will_send
     if not row.will_send or row.total_spent != accounts.spent { return false }
   }
 

@@ -57,13 +57,43 @@ pub fn parse(file: Str) -> List<Query> {
 
 fn parse_cost(digits: Str) -> Micros? { Micros.of(try digits.parse_digits(10)) }
 
+// An earlier query has exactly the text and cost of the one at this index.
+pub spec fn is_repeat(queue: [Query], index: Int) -> Bool {
+  any earlier in 0..index {
+    queue[earlier].text == queue[index].text and queue[earlier].cost == queue[index].cost
+  }
+}
+
+// With `reuse`, each repeat's source is the earliest query like it. No other query has a source.
+pub spec fn is_source(source: Position?, queue: [Query], index: Int, reuse: Bool) -> Bool {
+  position = source else return not reuse or not is_repeat(queue, index)
+  reuse
+    and position <= index
+    and queue[position - 1].text == queue[index].text
+    and queue[position - 1].cost == queue[index].cost
+    and not is_repeat(queue, position - 1)
+}
+
 // For each query, the position whose answer it's to take, if any: with `reuse`, that of the first
 // query that matches it. A run answers in file order, so it has that answer by then.
 pub fn sources(queue: [Query], reuse: Bool) -> List<Position?> {
+  proved require every index, query in queue { query.position == index + 1 }
+  claim result.size == queue.size
+  claim every index, source in result { is_source(source, queue, index, reuse) }
+
   if not reuse { return List.filled(queue.size, none) }
 
   var firsts = Map<(Text, Micros), Position>(), found = List<Position?>()
-  for query in queue {
+  for index, query in queue {
+    invariant found.size == index
+    invariant every done, source in found { is_source(source, queue, done, reuse) }
+    invariant every done in queue[..index] { firsts.has((done.text, done.cost)) }
+    invariant every key, position in firsts {
+      position <= index
+        and key == (queue[position - 1].text, queue[position - 1].cost)
+        and not is_repeat(queue, position - 1)
+    }
+
     first = firsts.get_or_insert((query.text, query.cost), query.position)
     found.push(if first < query.position { first } else { none })
   }

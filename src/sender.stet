@@ -216,6 +216,22 @@ pub fn seconds_to_send(
 pub fn Sender.reuse(edit self, query: Query, source: Position) {
   require @ledger.can_reuse(query, source)
 
+  // Nothing is sent, spent, released or counted toward the limit.
+  claim never uses network
+  claim @ledger.spent == old @ledger.spent and @ledger.held == old @ledger.held
+  claim identical(@pacer, old @pacer)
+
+  // The answer is taken just if it's saved.
+  claim succeeds == (Journal.save returned _)
+  claim if succeeds {
+    @ledger.answers.last() is some(answer)
+      and answer.query == query
+      and answer.source == source
+      and @ledger.answers == old @ledger.answers + [answer]
+  } else {
+    @ledger.answers == old @ledger.answers
+  }
+
   @journal.save(:reused(Reuse { query: Flat(query), source }))
   @ledger.reuse(query, source)
   Log.line("paced: query {query.position} reuses the answer to query {source}")
@@ -228,6 +244,7 @@ pub fn Sender.answer(edit self, query: Query) {
   claim if succeeds {
     @ledger.answers.last() is some(answer)
       and answer.query == query
+      and answer.source is none
       and @ledger.answers == old @ledger.answers + [answer]
   } else {
     @ledger.answers == old @ledger.answers
