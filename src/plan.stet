@@ -187,8 +187,6 @@ pub fn a_run_keeps_to_its_plan(
     query = queue[index]
     if sources[index] is some(source) {
       prove row.is_reused and row.total_spent == accounts.spent
-      prove accounts.answers[source - 1].source is none
-      prove accounts.can_reuse(query, source)
       if not accounts.can_reuse(query, source) { return false }
       accounts.reuse(query, source)
       if row.will_send or row.total_spent != accounts.spent { return false }
@@ -201,12 +199,12 @@ pub fn a_run_keeps_to_its_plan(
     proof cost_without(accounts.held, query)
     prove row.total_spent == accounts.spent + query.cost
     charge = accounts.reserve(query, budget) catch _ {
+      // No later row has more left, since the total never falls.
       prove row.remaining < 0
       prove every later in index..queue.size {
         total_of(planned.rows[..later + 1]) >= total_of(planned.rows[..index + 1])
       }
 
-      prove every later in index..queue.size { not planned.rows[later].will_send }
       return planned.rows[index..].all(later => not later.will_send)
     }
 

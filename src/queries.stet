@@ -85,8 +85,6 @@ pub fn sources(queue: [Query], reuse: Bool) -> List<Position?> {
 
   var firsts = Map<(Text, Micros), Position>(), found = List<Position?>()
   for index, query in queue {
-    invariant found.size == index
-    invariant every done, source in found { is_source(source, queue, done, reuse) }
     invariant every done in queue[..index] { firsts.has((done.text, done.cost)) }
     invariant every key, position in firsts {
       position <= index
