@@ -94,46 +94,51 @@ A query is `POST /queries`, with a body such as `{"query": "count where smoker",
 Only the first 64 KiB of a body is read. `Retry-After` is honored on any response whose headers arrive whole, even if its body doesn't. A request that has no answer and may have been charged, as after any 5xx, is also given the rest of `--timeout` to arrive before another is sent.
 
 ## What's proved
+These rules start from what the program has read. Reading the query file, the ledger's file, and a response's body and `Retry-After` is only tested. A query is *held* if the server may have charged for it without answering.
+
 **Spending**
-- The ledger's total is the sum of the costs of the answered queries, each counted once and in file order, where a reused answer costs 0. A query that's in doubt has its cost held once.
-- A query is only sent if `--budget` covers it on top of all that the ledger has as spent or held. The ledger allows the next query whenever the budget does cover it.
-- The ledger has just the answers and holds that its saved entries show, when a run starts and after every try. By those entries, a query that may have been charged stays answered or held unless the server says that it has no charge. Reading the file's lines as entries is only tested.
-- A request is only taken to have charged nothing if it never left, or got a 4xx other than 408 or 409. Only a 200 is taken as an answer. Reading a response's body, and so whether it says that there's no charge, is only tested.
-- Each row has its answer's query, cost and value, and its `total_spent` is the sum of the costs up to that row, so the latest is the ledger's total. That's of the cells given to the CSV writer. The printed text, and that each row is printed once, are only tested.
+- The ledger's total is the sum of the costs of the answered queries, each counted once and in file order. A reused answer costs 0, and a held query's cost is held once.
+- A query is only sent if `--budget` covers it on top of all else that's spent or held. The ledger allows the next query whenever the budget does cover it.
+- The answers and holds that a run works from are just those that are saved, when it starts and after every try.
+- A held query stays held until the server answers it, or refuses it and says that it has no charge. That the refusal says so is only tested.
+- A request is only taken to have charged nothing if it never left, or got a 4xx other than 408 or 409. Only a 200 is taken as an answer.
+- Each row has its answer's query, cost and value. Its `total_spent` is the sum of the costs up to that row, so the latest is the ledger's total. Printing those values as CSV, once for each answer, is only tested.
 
 **Queries**
 - A query's key depends only on its text and its position, and different positions give different keys. Every request carries its query's key, text and cost, and the HTTP client is told not to repeat it.
-- Each answer is recorded for the file's query in that place. Sending only starts if every answered query is still in its place, and none that's in doubt, in a place with no answer yet, has been repriced or moved down. That check refuses no other file.
+- Each answer is recorded for the file's query in that place.
+- A run only starts sending if every answered query is still in its place. Nor may a held query have been given another cost or moved down, unless its place has an answer by now. That check refuses no other file.
 
 **Reused answers**
-- A reused answer has just the value that the ledger has as bought for an earlier query with the same text and cost, in the run that takes it and when it's read back.
-- Reusing an answer sends nothing, changes neither what's spent nor what's held, and adds nothing to the pacer's count. The answer is taken just if its entry is saved.
-- With `--reuse`, no query is sent that has the text and cost of an earlier one in the file, and any answer that the run gives it is the earliest one's. No other query takes an earlier answer, and none does without `--reuse`.
+- A reused answer is just the one that the ledger has as bought for an earlier query with the same text and cost, both in the run that takes it and in later ones.
+- Reusing an answer sends nothing, changes neither what's spent nor what's held, and doesn't count toward the limit. The answer is taken if the reuse is saved, and not otherwise.
+- With `--reuse`, a query that has the text and cost of an earlier one in the file isn't sent, and can only get the earliest one's answer. No other query takes an earlier answer, and none does without `--reuse`.
 
 **The server**
 - If a ledger has answers or holds and belongs to another address, nothing is sent and no answer is printed without `--moved`. Working out an address from `--server`, and so which spellings are the same, is only tested.
-- Before anything is sent or any answer printed, the ledger's saved entries name the run's address, and they do for the rest of the run.
+- The run's address is saved in the ledger before anything is sent or any answer printed, and stays for the rest of the run.
 - Neither `--moved` nor `--forget-wait` changes what's spent or held, or removes a saved request.
 
 **The limit**
-- A request is only sent once the pacer, which has `--limit` and `--window`, allows it at a time read from the clock. The pacer allows none during a pause.
-- A request that the pacer allows takes no window over the limit, provided that each request it has counted reached the server by the time that it was counted from.
-- Each request is counted from no sooner than its reply, or than the end of its timeout if it may have been charged without an answer. Nothing is sent until then, or until the wait that was read from its reply has passed, counted from that reply.
-- That wait, and the time left to arrive, are saved. A run's pacer starts with the last `--limit` saved requests and those of their waits that haven't been forgotten, and gives one that was cut off at least the whole timeout that it was sent with.
+
+Each of these is proved by itself, in terms of this machine's clocks. That together they keep to the limit at a real server is only tested, and rests on the limits in NOTES.md.
+- A request is only sent when `--limit` and `--window` have room for it, and no wait is left.
+- Such a request takes no window at the server over the limit, provided that each earlier one had arrived by the time that it counts from.
+- A request counts from no sooner than its reply, or than the end of its timeout if it may have been charged without an answer. Nothing more is sent until that time has come, and any wait that was read from the reply has passed. Not every wait can be read: see NOTES.md and REVIEWS.md.
+- The wait and the time left to arrive are saved with the request's outcome. A new run counts the last `--limit` saved requests, and keeps to their waits unless those were forgotten. It gives a request with no saved outcome at least the whole timeout that it was sent with.
 - A wait is only forgotten as a run with `--forget-wait` starts. Its request is still counted, and keeps its time to arrive.
 
-These five are proved separately, and of the clocks' readings. That they add up to the limit at a real server rests on the limits in NOTES.md, and is only tested.
-
 **The disk**
-- A request is written to the ledger's file, and synced, before it's sent, and its outcome before its try returns.
-- Opening the ledger cuts off at most its last line, and syncs the rest. That a sync survives a power cut is up to the disk.
-- No other code sends a request or writes a file, which the compiler checks.
+- A request is written to the ledger's file, and synced, before it's sent. So is its outcome before the run goes on. That a sync survives a power cut is up to the disk.
+- Opening the ledger cuts off at most its last line, however long, and syncs the rest. That a sound last line is kept is only tested.
+- Only the code that keeps the ledger writes a file, and only the code that checks the budget and the limit sends a request.
 
 **A plan**
 - With `--plan`, nothing is sent, and no file or folder is made or changed.
-- A ledger that a plan has read has just the answers and holds that its saved entries show. Rows are only worked out for a file that fits it, by the check that a run makes.
-- Each row's `cost`, `state`, `will_send`, `total_spent`, `remaining` and `repeats` are as described above, and so are the dropped queries and the budget that's needed. That's of the values. Printing them, and the order of dropped queries, are only tested.
-- If every request is answered, the ledger's own budget check lets through just the queries marked `yes`, each reuse before the run stops finds its answer, and the ledger's total after each of those is that row's `total_spent`. That the whole program then sends just those, and has the plan's exit code, is only tested.
+- Rows are only worked out for a file that fits the ledger, by the check that a run makes.
+- A ledger that a plan has read has just the answers and holds that were saved. That the plan finds your ledger, and works from it, is only tested.
+- Each row's `cost`, `state`, `will_send`, `total_spent`, `remaining` and `repeats` are as described above, and so are the dropped queries and the budget that's needed. Printing them, and the order of dropped queries, are only tested.
+- If every request is answered, the ledger's budget check lets through just the queries marked `yes`, and every reuse before the run stops finds its answer. After each of those, the ledger's total is that row's `total_spent`. That the whole program then sends just those, and has the plan's exit code, is only tested.
 
 ## What's checked as it runs
 The program stops with a panic if it's about to send any query but the first unanswered one, or to save a reuse that the ledger wouldn't accept, or finds that a request it has sent didn't fit in the window.
