@@ -38,3 +38,25 @@ I saw each of these. They're allowed by README.md or NOTES.md, or left open, but
 7. **Should a run warn when it buys a query that it still holds?** A held `5 a` that's replaced, and later added at the file's end, is charged twice. And a held repeat that reuses an answer stays held for good, which is the open question in NOTES.md.
 8. **Are these other ways to lose a wait acceptable?** `Retry-After: 5, 20`, as a gateway may join two headers, counts as unreadable, so the wait was one window of 2 s. A wait is also lost if the headers break off, if the run is killed while the body is still coming, or if the clock is set forward between runs (tried by backdating the ledger).
 9. **Is 64 KiB enough for an answer's body?** A longer one fails on every try, so the query stays held and the run can't get past it until it's replaced.
+
+## 2027-01-07, second review, of 66f0d3f
+I found no new bug. The code hasn't changed since the review above, so its bug and its questions still stand.
+
+### What I tried
+All of it was on the built program, where the first review didn't look.
+- HTTPS, by TLS 1.2 and 1.3: a bad certificate, a server that wants the client's, a reset or junk after a charge, a body with no length, two replies to one request, a kill, and 3,000 queries in one run.
+- A 429 that comes before the query has been read, with queries of up to 30 MB. A run that's suspended past its timeout while the reply comes.
+- A disk error, and a kill, at each write and sync of a short run with `--reuse`, and a ledger that runs out of room at 19 sizes. The next run always had the right rows, with each query charged once. A new ledger's folders are synced too.
+- Ledgers written by three earlier builds, each killed during a request. Those builds refuse a ledger with today's entries, and leave it as it is.
+- Saved times from before the machine started, out of order and far ahead. Real runs against their plans' times, at limits of 1 to 500. At 100 a day, a plan said 0s where the run waited 690s, which is within the slack that NOTES.md lists.
+- 37 forms of the command line and its paths, queries from a pipe, a file that's edited during a run, and slow readers of both outputs.
+
+### For the owner to decide
+I saw each of these. They're allowed by README.md or NOTES.md, or left open, but could hurt. The worst are first, and the numbers go on from those above.
+
+10. **Should a connection that was refused count toward the limit?** With `5 count` and `--limit 5 --window 24h`, the server was down for one run, whose five tries took 15 s. Once it was up, the next run said "waiting 86385s", though the server had seen no request. A mistyped port in a first run does the same, even once it's corrected. Neither `--forget-wait` nor `--moved` helps.
+11. **Should a real run say when it starts a new ledger, as a plan does?** `60 a` was held and then replaced by `70 b`, and a run with `--ledger L --budget 100` rightly stopped. With `--ledger l` it sent the query, said only "answered 1 of 1, and spent 70 of 100", and exited 0. The server had charged 130. A relative `--ledger` that's used from another folder starts afresh in the same way.
+12. **Should a wait be kept again when the ledger shows that it has passed?** A run waited out `Retry-After: 12` and got its answer. Then the clock went back a day (tried by moving the ledger's times forward). Each of the next three runs waited the whole 12 s again, as if the server had asked. `--forget-wait` ends that.
+13. **Should a request that a kill cut off still count a week later?** With the ledger backdated by a week, a run with `--limit 1 --window 24h` said "waiting 86400s". NOTES.md counts such a request from the start of the next run, however late that is.
+14. **Should a line that only looks like a query be sent?** `250 000 count` went out as `000 count` at a cost of 250. A query that was wrapped onto an indented `40 and smoker` went out as two, the second at a cost of 40. Only the server can refuse those, and `--plan` shows them first.
+15. **Should the ledger's lines have a checksum?** With one digit of a saved answer changed, the next run printed 900.5 for 100.5, and exited 0.
