@@ -1236,3 +1236,44 @@ test "as a file grows, a reused answer is the server's earliest, and no charge i
     expect Peers.kept_to_limit()
   })
 }
+
+// ## A damaged ledger
+
+const ledger_path = "book/ledger.jsonl"
+const offline_server_line = `{"server":"http://127.0.0.1:9"}` + "\n"
+const dropped_entry = "paced: dropped an unfinished entry from the end of the ledger\n"
+
+fn damaged_at(line_number: Int) -> CommandResult {
+  CommandResult { exit_code: 2, stderr: "paced: the ledger is damaged at line {line_number}\n" }
+}
+
+test "a ledger that has turned to zeros, or whose LFs are CRs, is refused and left as it is" {
+  with_queries("70 b\n", () => {
+    spending = request_lines(1, "a", 60, `{"answered":"41.5"}`)
+    (contents, line_number) = each(
+      (offline_server_line + "\u{0}".repeat(spending.size), 2),
+      ((offline_server_line + spending).replace("\n", "\r"), 1),
+    )
+    write_file(ledger_path, contents)
+    expect run_offline(100, each("", "--plan")) == damaged_at(line_number)
+    expect read_file(ledger_path) == contents
+  })
+}
+
+test "a run says when it drops an unfinished entry, even if it's then refused" {
+  with_queries("60 a\r\r\n", () => {
+    whole = offline_server_line + request_lines(1, "a", 60, `{"answered":"41.5"}`)
+    torn = whole + `{"sent":{"position":2,"text":"`
+    stdout = report.header + "1,a,60,41.5,60\n"
+    summary = "paced: answered 1 of 1, and spent 60 of 100 micro-units\n"
+
+    write_file(ledger_path, torn)
+    expect run_offline(100) == CommandResult { stdout, stderr: dropped_entry + summary }
+    expect read_file(ledger_path) == whole
+    expect run_offline(100) == CommandResult { stdout, stderr: summary }
+
+    write_file(ledger_path, torn)
+    refused = run_command(arguments())
+    expect refused.exit_code == 2 and refused.stderr.starts_with(dropped_entry)
+  })
+}
