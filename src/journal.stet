@@ -76,6 +76,9 @@ pub fn open(folder: Path) -> (Journal, History) {
     }
   }
 
+  // Nothing is cut off without a word.
+  claim before io.Appender.cut_to(_, _) { Log.line called }
+
   // All that's kept of the file is durable before anything is done on the strength of it.
   claim if succeeds {
     result.0.log.synced_size == result.0.log.size and io.Appender.sync returned _
@@ -125,9 +128,11 @@ pub fn peek(folder: Path) -> History? {
 // Each line is synced before the next is written, so a crash can tear only the last. Nothing was
 // sent or printed on the strength of that line, so it's safe to drop.
 fn without_torn_end(contents: [u8]) -> [u8] {
-  // What's left is whole lines, and no more than one is lost.
-  claim contents.starts_with(result) and (result.is_empty() or result.last() == '\n')
-  claim every at in result.size..contents.size - 1 { contents[at] != '\n' }
+  // What's lost is a whole last line, with no line end. Nor has it a CR, a zero or any other
+  // control character, which could stand for more entries.
+  claim contents.starts_with(result)
+  claim result == contents or result.is_empty() or result.last() == '\n'
+  claim every at in result.size..contents.size { contents[at] >= ' ' }
 
   lines = contents.strip_suffix("\n") else contents
   last_start = if lines.find_last('\n') is some(at) { at + 1 } else { 0 }

@@ -153,3 +153,48 @@ test "any entries read back as they were written" (entries: List<Entry>) {
   contents = entries.map(entry => line_for(entry)).join("")
   expect read_entries(without_torn_end(contents)) == entries
 }
+
+// ## Any damage
+
+data Purchase { text: Text, cost: u32 }
+
+fn ledger_of(purchases: [Purchase]) -> List<u8> {
+  var lines = "{server}\n"
+  for index, purchase in purchases {
+    bought = Query { position: index + 1, text: purchase.text, cost: Int(purchase.cost) }
+    lines += line_for(:sent(Request { ..request, query: Flat(bought) })) + "{answered}\n"
+  }
+
+  lines.into_bytes()
+}
+
+// A run of bytes is overwritten, or else each line end in that run is.
+data Damage { from: u16, size: u16, is_only_line_ends: Bool }
+
+test "opening only removes the undamaged start of one entry, and says so" (
+  purchases: List<Purchase>,
+  lost_bytes: u8,
+  damage: Damage,
+) {
+  written = ledger_of(purchases)
+  undamaged = written[..max(written.size - lost_bytes, 0)]
+  filler: u8 = each(0, '\r', 0xff)
+  from = Int(damage.from) % written.size
+  var found = copy undamaged
+  for at in from..min(from + damage.size, found.size) {
+    if found[at] == '\n' or not damage.is_only_line_ends { found[at] = filler }
+  }
+
+  io.make_folders("book")
+  io.save(path, found)
+  _ = open("book") catch Damaged(_) {
+    expect found != undamaged and io.read(path) == found and Log.line.calls.is_empty()
+    return
+  }
+
+  kept = io.read(path)
+  removed = found[kept.size..]
+  expect found.starts_with(kept) and (kept.is_empty() or kept.last() == '\n')
+  expect removed == undamaged[kept.size..] and not removed.has('\n')
+  expect Log.line.calls.size == if removed.is_empty() { 0 } else { 1 }
+}
