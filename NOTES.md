@@ -15,6 +15,7 @@
 9. A real run with a plan's file, options and ledger, whose server answers every request, sends just the queries marked `yes`, and has the plan's totals and exit code.
 10. A reused answer is just what the server answered to an earlier query with the same text and cost.
 11. Reusing an answer sends nothing, and adds nothing to the total spent.
+12. A run never removes more from my ledger than one unfinished entry, and says when it does.
 
 ## Other rules
 - The server's protocol is the one in README.md, and has no sign-in.
@@ -38,7 +39,8 @@
 - Reusing an answer releases no hold, not even the query's own (rule 3). A plan gives that query the cost 0, and lists its hold as `dropped`.
 - Only the run that takes an answer says that it's reused. Later runs just print its row.
 - A run that exits 2 changes neither the address nor a wait.
-- A torn last line in the ledger is dropped. Any other line that can't be read, or is out of order, stops the run and is left as it is.
+- The ledger's end is an unfinished entry if it's the start of a line just as the program writes it, or all of one but its LF. A run drops it as it opens the ledger, even if the run is then refused for its file or address. A plan leaves it out without a word. An entry that's out of order is damage.
+- If an entry can't be written or synced, the run takes back what it wrote of it, and says that it can't write the ledger.
 - A plan can't tell a request that another run has on its way from one that a kill cut off. Both are `held`, and get a whole timeout from now.
 - A plan's time rounds half a second up. A plan that can't print still ends with its summary.
 - A plan says "no ledger yet" if the folder is missing, or has no ledger.jsonl.

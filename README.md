@@ -71,6 +71,17 @@ If it's the same server at a new address, pass `--moved`. Answers, holds, keys, 
 ## A mistaken wait
 A wait that the server asks for is kept from run to run, however long it is. If it was a mistake, such as a Unix time in `Retry-After`, stop the run and start one with `--forget-wait`. That drops every wait that was asked of earlier runs, for good. Their requests still count toward `--limit`, one that may be on its way still gets its time to arrive, and any new wait is kept. It may be given with `--moved`.
 
+## A damaged ledger
+The ledger is the file ledger.jsonl in the `--ledger` folder, with one entry on each line. If it ends in the start of one entry, cut short with no line end, a run drops that and says so. Anything else that can't be read is damage, even if a power cut left it. A run or a plan then exits 2, gives the line's number, and leaves the ledger as it is. To go on:
+
+1. Copy the ledger's folder, and mend the file if you can. If its LFs have become CRs, change them back. Every line has to end in an LF, even the last.
+2. Otherwise delete the damaged line and all that follows it. The ledger now knows nothing of the spending, requests and waits that were there, and the damage can't show how many there were.
+3. Let `--timeout` and a whole window pass, and any wait that the server asked for.
+4. Ask the server's owner what it has charged. Unless you're sure that each query that was sent is still in its place in the file, take what the ledger has lost off `--budget`, for good.
+5. Run the same file, with the same options. A query in its old place has its old key, so it's answered again without a second charge. But a repeat that was once bought isn't counted if it now reuses an answer.
+
+**Whole lines that are lost from the end can't be noticed,** as when an older copy of the ledger is put back. The program takes what's left for the whole ledger, and can then overspend.
+
 ## Exit codes
 | Exit code | Meaning |
 |-|-|
@@ -130,7 +141,7 @@ Each of these is proved by itself, in terms of this machine's clocks. That toget
 
 **The disk**
 - A request is written to the ledger's file, and synced, before it's sent. So is its outcome before the run goes on. That a sync survives a power cut is up to the disk.
-- Opening the ledger cuts off at most its last line, however long, and syncs the rest. That a sound last line is kept is only tested.
+- Opening the ledger cuts off at most a last line that has no line end, zero, CR or other control character. It logs a message first, and syncs the rest. That the line is the start of one entry, and that any other end is refused, are only tested.
 - Only the code that keeps the ledger writes a file, and only the code that checks the budget and the limit sends a request.
 
 **A plan**

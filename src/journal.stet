@@ -77,7 +77,9 @@ pub fn open(folder: Path) -> (Journal, History) {
   }
 
   // Nothing is cut off without a word.
-  claim before io.Appender.cut_to(_, _) { Log.line called }
+  claim before io.Appender.cut_to(_, size) {
+    Log.line called or any io.File.read_all(_, _) returned contents { size == contents.size }
+  }
 
   // All that's kept of the file is durable before anything is done on the strength of it.
   claim if succeeds {
@@ -94,6 +96,10 @@ pub fn open(folder: Path) -> (Journal, History) {
   whole = without_torn_end(contents)
   entries = read_entries(whole)
   history = replay(entries)
+
+  if whole.size < contents.size {
+    Log.line("paced: dropped an unfinished entry from the end of the ledger")
+  }
 
   log.cut_to(whole.size)
   log.sync()  // The last run may have been killed between a write and its sync.
@@ -126,7 +132,8 @@ pub fn peek(folder: Path) -> History? {
 }
 
 // Each line is synced before the next is written, so a crash can tear only the last. Nothing was
-// sent or printed on the strength of that line, so it's safe to drop.
+// sent or printed on the strength of that line, so it's safe to drop. Any other end is left to be
+// refused as damage, since it can't show how many entries it has replaced.
 fn without_torn_end(contents: [u8]) -> [u8] {
   // What's lost is a whole last line, with no line end. Nor has it a CR, a zero or any other
   // control character, which could stand for more entries.
@@ -134,26 +141,68 @@ fn without_torn_end(contents: [u8]) -> [u8] {
   claim result == contents or result.is_empty() or result.last() == '\n'
   claim every at in result.size..contents.size { contents[at] >= ' ' }
 
-  lines = contents.strip_suffix("\n") else contents
-  last_start = if lines.find_last('\n') is some(at) { at + 1 } else { 0 }
-  last = contents[last_start..]
-  if last.ends_with("\n") and is_json(last) { contents } else { contents[..last_start] }
+  last_start = if contents.find_last('\n') is some(at) { at + 1 } else { 0 }
+  if is_unfinished_entry(contents[last_start..]) { contents[..last_start] } else { contents }
 }
 
-fn is_json(line: [u8]) -> Bool {
-  _ = json.parse(line) catch json.Error(_) { return false }
-  true
+// Every line that this build or an earlier one writes. `#` stands for a number, `@` for a time, `~`
+// for a case's name and `$` for any text.
+const line_forms: List<Text> = [
+  `{"sent":{"position":#,"text":"$","cost":#,"timeout_ms":#}}`,
+  `{"sent":{"position":#,"text":"$","cost":#}}`,
+  `{"ended":{"outcome":{"answered":"$"},"at":"@","grace_ms":#,"wait_ms":#}}`,
+  `{"ended":{"outcome":"~","at":"@","grace_ms":#,"wait_ms":#}}`,
+  `{"server":"$"}`,
+  `{"forgot_waits":"@"}`,
+  `{"reused":{"position":#,"text":"$","cost":#,"source":#}}`,
+]
+
+const number_bytes = ascii_set("0123456789-.")
+const time_bytes = ascii_set("0123456789-.+:TZ")
+const name_bytes = ascii_set_where(c => c is 'a'..='z' | '_')
+
+fn is_unfinished_entry(line: [u8]) -> Bool {
+  line.all(byte => byte >= ' ')
+    and line.trim_partial_char().utf8() is not none
+    and line_forms.any(form => is_start_of(form, line))
+}
+
+fn is_start_of(form: Str, line: [u8]) -> Bool {
+  var at = 0
+  for mark in form.bytes {
+    if at == line.size { break }
+
+    at = match mark {
+      '#' => line.skip(at, number_bytes)
+      '@' => line.skip(at, time_bytes)
+      '~' => line.skip(at, name_bytes)
+      '$' => end_of_text(line, at)
+      else => if line[at] == mark { at + 1 } else { return false }
+    }
+  }
+
+  at == line.size
+}
+
+// Where the quote that closes a JSON string is, or else the line's end.
+fn end_of_text(line: [u8], from: Size) -> Size {
+  var is_escaped = false
+  for at in from..line.size {
+    if line[at] == '"' and not is_escaped { return at }
+    is_escaped = line[at] == '\\' and not is_escaped
+  }
+
+  line.size
 }
 
 fn read_entries(contents: [u8]) -> List<Entry> {
-  var entries = List<Entry>()
-  lines = contents.strip_suffix("\n") else return entries
-  for line in lines.split('\n') {
-    entry = json.decode<Entry>(line) catch json.Error(_) {
-      fail Damaged { line_number: entries.size + 1 }
-    }
-
+  var entries = List<Entry>(), rest = contents
+  while not rest.is_empty() {
+    damaged = Damaged { line_number: entries.size + 1 }
+    (line, some(later)) = rest.cut('\n') else fail damaged
+    entry = json.decode<Entry>(line) catch json.Error(_) { fail damaged }
     entries.push(entry)
+    rest = later
   }
 
   entries

@@ -82,10 +82,47 @@ test "a ledger is read back however much it has spent" {
 }
 
 test "a torn last line is cut off" {
-  size = each(0..=answered.size)
-  torn = each(answered[..size], "{"\u{0}".repeat(size + 1)}{answered[size..]}\n")
-  expect history_of("{sent}\n{torn}").cut_off == request
+  expect history_of("{sent}\n{answered[..each(0..=answered.size)]}").cut_off == request
   expect io.read_text(path) == "{sent}\n"
+}
+
+test "any entry that's cut short is dropped" (entry: Entry) {
+  line = line_for(entry)
+  for size in 0..line.size { expect without_torn_end(line.bytes[..size]).is_empty() }
+}
+
+test "an entry may be cut inside a character or an escape, or be an older ledger's" {
+  line = `{"sent":{"position":1,"text":"Zoë 😀 \"a\" \u0001 \\","cost":30}}`
+  expect without_torn_end(line.bytes[..each(0..=line.size)]).is_empty()
+}
+
+test "a last line that has zeros, or is cut short and then ended, is damage" {
+  size = each(1..answered.size)
+  zeros = "\u{0}".repeat(size)
+  last = each("{zeros}{answered[size..]}\n", answered[..size] + zeros, "{answered[..size]}\n")
+  expect_damage("{sent}\n{last}", 2)
+}
+
+test "an end that isn't the start of just one entry is damage" {
+  last = each(
+    "oops",
+    " ",
+    "\n",
+    "{answered}\r",
+    answered + server,
+    answered[..33] + server,
+    `{"unknown":1`,
+    `{"ended":{"unknown":1`,
+    `{"ended":      `,
+    `{"ended":{"outcome":"had_no_effect","at":"1970-      `,
+  )
+  expect_damage("{sent}\n{last}", 2)
+}
+
+fn expect_damage(contents: Str, line_number: Int) {
+  expect history_of(contents) fails Damaged { line_number }
+  expect peek("book") fails Damaged { line_number }
+  expect io.read_text(path) == contents
 }
 
 test "any other damage is refused, and left as it is" {
@@ -108,9 +145,7 @@ test "any other damage is refused, and left as it is" {
     ("{sent}\n{answered}\n{reused.replace(":1", ":0")}\n", 3),
     ("{sent}\n{answered}\n{reused.replace(":1", ":2")}\n", 3),
   )
-  expect history_of(contents) fails Damaged { line_number }
-  expect peek("book") fails Damaged { line_number }
-  expect io.read_text(path) == contents
+  expect_damage(contents, line_number)
 }
 
 test "what a run has read survives a power cut, even if the last run never synced it" {
@@ -122,13 +157,22 @@ test "what a run has read survives a power cut, even if the last run never synce
   expect open("book").1.ledger.spent == 30
 }
 
+test "a sync that fails as the ledger is opened removes no whole entry" {
+  save_all([:sent(request)])
+  add_without_sync("{answered}\n{server[..each(0, 5)]}")
+  Disk.syncs_before_failure = 1  // The first is the folder's.
+  expect open("book") fails io.Error { path: "book/ledger.jsonl", .. }
+  expect io.read_text(path) == "{sent}\n{answered}\n"
+}
+
 test "a ledger that's open can't be opened again" {
   _first = open("book")
   expect open("book") fails io.Error { reason: :busy, .. }
 }
 
 test "a peek finds what opening would, and leaves a torn last line where it is" {
-  contents = "{server}\n{sent}\n{answered[..each(0..=answered.size)]}{each("", "\n")}"
+  last = "{answered}\n"
+  contents = "{server}\n{sent}\n{last[..each(0..=last.size)]}"
   io.make_folders("book")
   io.save(path, contents)
 

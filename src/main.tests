@@ -282,6 +282,7 @@ test "whatever fails, each query is charged once and the limit holds" {
   with_queries(three_queries + "1 sum pay\n", () => {
     set_peer_deadline("noise", 10s)
     _ = simulate(() => run_command(arguments()))
+    remove_any_line_of_zeros()
 
     last = run_command(arguments())
     expect last.exit_code == 1 and last.stdout == all_rows
@@ -583,6 +584,7 @@ fn run_until(finish: Finish, command: Str) -> Text {
 
   process.signal(:kill)
   _ = process.wait_for_exit(1s)
+  if finish is :loses_power(_) { remove_any_line_of_zeros() }
   process.stdout()
 }
 
@@ -1167,10 +1169,12 @@ test "whatever fails, a repeat reuses its answer and is never sent" {
   with_queries(three_queries, () => {
     set_peer_deadline("noise", 10s)
     first = simulate(() => run_command(arguments(more: "--reuse")))
+    remove_any_line_of_zeros()
 
     // What was printed was saved, so it's there for a run that neither reuses nor sends.
     expect run_command(arguments(budget: 0)).stdout.contains("2,count,0,")
       or not first.stdout.contains("2,count,0,")
+    remove_any_line_of_zeros()  // The simulation may cut the power after that run too.
 
     last = run_command(arguments(more: "--reuse"))
     expect last.exit_code == 0 and last.stdout == rows_with_reuse
@@ -1247,6 +1251,19 @@ fn damaged_at(line_number: Int) -> CommandResult {
   CommandResult { exit_code: 2, stderr: "paced: the ledger is damaged at line {line_number}\n" }
 }
 
+// A power cut can leave zeros in the line that was being written. A run has to refuse that ledger,
+// and the analyst then removes the line, as README.md says.
+fn remove_any_line_of_zeros() {
+  contents = read_file(ledger_path) else return
+  (before_zeros, some(rest)) = contents.cut('\u{0}') else return
+  expect not rest.trim_suffix("\n").has('\n')
+  expect run_command(arguments()) == damaged_at(before_zeros.count("\n") + 1)
+  expect read_file(ledger_path) == contents
+
+  line_start = if before_zeros.find_last('\n') is some(at) { at + 1 } else { 0 }
+  write_file(ledger_path, contents[..line_start])
+}
+
 test "a ledger that has turned to zeros, or whose LFs are CRs, is refused and left as it is" {
   with_queries("70 b\n", () => {
     spending = request_lines(1, "a", 60, `{"answered":"41.5"}`)
@@ -1275,5 +1292,19 @@ test "a run says when it drops an unfinished entry, even if it's then refused" {
     write_file(ledger_path, torn)
     refused = run_command(arguments())
     expect refused.exit_code == 2 and refused.stderr.starts_with(dropped_entry)
+  })
+}
+
+test "once its damaged lines are removed, the same file rebuilds the ledger at no more cost" {
+  with_queries(three_queries, () => {
+    expect run_command(arguments()).stdout == all_rows
+    saved = read_file(ledger_path) else panic("there's no ledger")
+    kept = saved.lines()[..each(1, 2, 3)].join("\n") + "\n"
+    write_file(ledger_path, kept + "\u{0}".repeat(saved.size - kept.size))
+    remove_any_line_of_zeros()
+
+    wait(60s)
+    expect run_command(arguments()).stdout == all_rows
+    expect Peers.total() == 100 and Peers.kept_to_limit()
   })
 }
