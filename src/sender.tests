@@ -145,6 +145,32 @@ test "a 429 whose headers break off is a wait of one window" {
   expect run.stop is none and 60_000 <= run.gap_ms(0, 1) < 60_100
 }
 
+const bad_framings: List<Text> = [
+  "Transfer-Encoding: chunked\r\nTransfer-Encoding: chunked",
+  "Transfer-Encoding: identity",
+  "Content-Length: x",
+  "Content-Length: 5\r\nContent-Length: 6",
+]
+
+fn has_warned_of_a_missed_wait() -> Bool {
+  Log.line.calls.any(call => "{call.args.s}".contains("a wait may have been missed"))
+}
+
+test "a wait is kept, and uses up no try, even if the headers are wrong about the body" {
+  head = head_with_wait(each(429, 503), 20, bad_framings[each(0..bad_framings.size)])
+  limits = Limits { ..usual, window: 2s, tries: 1 }
+  run = play(queue_costing([1]), [:break_off("{head}0\r\n\r\n", :close)], limits)
+  expect run.stop is none and 20_000 <= run.gap_ms(0, 1) < 20_100
+  expect not has_warned_of_a_missed_wait()
+}
+
+test "a 503 whose headers break off is a wait of one window, says so and uses up a try" {
+  broken = Move.break_off("HTTP/1.1 503 Busy\r\nretry-af", :close)
+  run = play(queue_costing([1]), [broken, broken], Limits { ..usual, tries: 2 })
+  expect run.stop is some(:out_of_tries(_)) and 60_000 <= run.gap_ms(0, 1) < 60_100
+  expect has_warned_of_a_missed_wait()
+}
+
 type FinalStatus = Int where 200 <= it <= 599
 type Cutoff = hangs_up | resets | stalls
 

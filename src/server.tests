@@ -65,6 +65,17 @@ test "a gateway's short wait doesn't hide the server's long one" {
   expect reply_to(web.reply(429, "", headers)).wait == 90s
 }
 
+test "waits that a gateway has joined count as separate headers" {
+  (joined, wait) = each(
+    ("5, 20", 20s),
+    ("20,5", 20s),
+    ("5, Sun, 06 Nov 1994 08:50:07 GMT", 30s),
+    ("Sunday, 06-Nov-94 08:50:07 GMT, Sun Nov  6 08:50:17 1994, 5", 40s),
+  )
+  headers = [("date", "Sun, 06 Nov 1994 08:49:37 GMT"), ("retry-after", joined)]
+  expect reply_to(web.reply(429, "", headers)).wait == wait
+}
+
 test "a wait until a date is measured by the server's clock" {
   headers = [
     ("date", "Sun, 06 Nov 1994 08:49:37 GMT"),
