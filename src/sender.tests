@@ -3,6 +3,7 @@ import client
 import fake_net
 import system { FakeDisk }
 import test_peers { with_peers }
+import time
 import web
 
 with fake_net, Http = client.new_pool(quiet: true), Fs, Disk, FileInfo, FileControl = FakeDisk.new()
@@ -200,6 +201,58 @@ test "no wait is lost, whatever the status and however much of the body comes" (
   next_at_ms = run.arrivals.get(1)?.at_ms
     else ((Clock.monotonic() - started).ms() + play(queue, []).arrivals[0].at_ms)
   expect next_at_ms - run.arrivals[0].at_ms >= seconds * 1000
+}
+
+type Wait = after(Seconds) | until(Seconds)
+type Header = retry_after(Wait, joined: List<Wait>) | bad_framing(u8) | junk
+
+const server_now = Moment.epoch() + 1000h
+
+fn Wait.text(self) -> Text {
+  match self {
+    :after(seconds) => "{seconds}"
+    :until(seconds) => time.format_http(server_now + 1s * seconds)
+  }
+}
+
+fn Wait.ms(self) -> Int {
+  match self {
+    :after(seconds) | :until(seconds) => seconds * 1000
+  }
+}
+
+fn Header.waits(self) -> List<Wait> {
+  if self is :retry_after(first, joined) { [first] + joined } else { [] }
+}
+
+fn Header.text(self) -> Text {
+  match self {
+    :retry_after(_, _) => "Retry-After: {@waits().map(wait => wait.text()).join(", ")}"
+    :bad_framing(choice) => bad_framings[Int(choice) % bad_framings.size]
+    :junk => "not a header"
+  }
+}
+
+test "no wait that arrives is lost, and a busy reply that breaks off gets a window and a warning" (
+  headers: List<Header>,
+  has_early_hints: Bool,
+  has_bare_lfs: Bool,
+  breaks_off: Bool,
+) {
+  status = each(429, 503, 500, 200)
+  hints = if has_early_hints { "HTTP/1.1 103 Early Hints\r\nLink: </a>\r\n\r\n" } else { "" }
+  lines = headers.map(header => "{header.text()}\r\n").join("")
+  end = if breaks_off { "Retry-After: 9" } else { "\r\nRetry-After: 999\r\n" }  // That's a body.
+  response = "{hints}HTTP/1.1 {status} Busy\r\nDate: {time.format_http(server_now)}\r\n{lines}{end}"
+  sent = if has_bare_lfs { response.replace("\r", "") } else { response }
+  run = play(queue_costing([1]), [:break_off(sent, :close)], Limits { ..usual, timeout: 500ms })
+
+  asked_ms = headers.flat_map(header => header.waits()).map(wait => wait.ms()).max()
+  may_have_missed = breaks_off and status is 429 | 503
+  gets_window = may_have_missed or (status == 429 and asked_ms is none)
+  least_ms = max(asked_ms else 0, if gets_window { 60_000 } else { 1000 })
+  expect least_ms <= run.gap_ms(0, 1) < least_ms + 100
+  expect has_warned_of_a_missed_wait() == may_have_missed
 }
 
 test "when the tries run out, the cost is held and not spent" {
