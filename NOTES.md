@@ -32,9 +32,9 @@
 - An address is checked before the file is compared with the ledger. A hold of cost 0 ties a ledger to its server as any other does.
 - Waits and the count of requests belong to the ledger, so they also carry over when one with nothing answered or held takes another address.
 - A request counts toward the limit from when it ends. If it has no answer and may have been charged, as after any 5xx, that's the end of its timeout, and nothing is sent until then, even if the server asked for a shorter wait. One that was cut off by a kill is given a whole timeout from the start of the next run: its own or that run's, whichever is longer.
-- Tries are at least 1 s apart, which doubles with each failure up to a minute. A 429 with no `Retry-After` that can be read is a wait of one window. If a response has several, the longest is kept.
+- Tries are at least 1 s apart, which doubles with each failure up to a minute. A 429 with no `Retry-After` that can be read is a wait of one window. A 503 whose headers are whole and have none is just a failure.
 - A wait has no upper limit, and nor has the number of waits.
-- `--forget-wait` drops, for good, every wait that the server asked of earlier runs, including the window that stands in for a 429's missing `Retry-After`. Earlier requests still count toward the limit, and one that may be on its way still gets its time to arrive. With no wait left by this machine's clock, it does nothing.
+- `--forget-wait` drops, for good, every wait that the server asked of earlier runs, including the window that stands in for a `Retry-After` that's missing or couldn't be read. Earlier requests still count toward the limit, and one that may be on its way still gets its time to arrive. With no wait left by this machine's clock, it does nothing.
 - With `--reuse`, a query with exactly the text and written cost of an answered one takes the earliest such answer, even during a wait or with the budget overspent. That goes for a cost of 0 too. No answer is taken beyond the query that a run stops at.
 - Reusing an answer releases no hold, not even the query's own (rule 3). A plan gives that query the cost 0, and lists its hold as `dropped`.
 - Only the run that takes an answer says that it's reused. Later runs just print its row.
@@ -51,4 +51,4 @@
 - The request limit is only kept if a request reaches the server within its run's `--timeout` or never, and nobody else uses the same allowance.
 - Time between runs is measured by this machine's clock, so setting it forward shortens a wait that's left from an earlier run.
 - A wait is lost if the run is killed, or the ledger can't be written, between the reply and its entry. The next run then only holds off for `--timeout`.
-- A wait is also lost if the reply breaks off in its headers. The status is then acted on alone.
+- A wait is also lost if the reply's headers break off before it. Only a 429 or a 503 then gets a window and a warning, and the window may be shorter than the wait was.

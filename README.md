@@ -102,10 +102,14 @@ A query is `POST /queries`, with a body such as `{"query": "count where smoker",
 | None, 408, 409, any other 5xx, or a 2xx that isn't an answer | Sends it again under the same key |
 | Any other 4xx, `{"error": "…", "already_charged": false}`, or a redirect | Stops. A 4xx with `false` releases the cost that was held for the query |
 
-Only the first 64 KiB of a body is read. `Retry-After` is honored on any response whose headers arrive whole, even if its body doesn't. A request that has no answer and may have been charged, as after any 5xx, is also given the rest of `--timeout` to arrive before another is sent.
+Only the first 64 KiB of a body is read. A request that has no answer and may have been charged, as after any 5xx, is also given the rest of `--timeout` to arrive before another is sent.
+
+`Retry-After` is honored on any response, even if its body breaks off or its headers are wrong about how the body is sent. Of several values, in separate headers or joined by commas, the longest is kept.
+
+**A wait can be missed if a response's headers break off, or are over 256 KiB.** After such a 429 or 503, the run says that a wait may have been missed, and waits one `--window`, or longer if a header that did arrive whole asks for that. Such a 503 uses up a try. A reply that breaks off in its first line counts as no response.
 
 ## What's proved
-These rules start from what the program has read. Reading the query file, the ledger's file, and a response's body and `Retry-After` is only tested. A query is *held* if the server may have charged for it without answering.
+These rules start from what the program has read. Reading the query file, the ledger's file, and a response's headers and body is only tested. A query is *held* if the server may have charged for it without answering.
 
 **Spending**
 - The ledger's total is the sum of the costs of the answered queries, each counted once and in file order. A reused answer costs 0, and a held query's cost is held once.
@@ -135,7 +139,7 @@ These rules start from what the program has read. Reading the query file, the le
 Each of these is proved by itself, in terms of this machine's clocks. That together they keep to the limit at a real server is only tested, and rests on the limits in NOTES.md.
 - A request is only sent when `--limit` and `--window` have room for it, and no wait is left.
 - Such a request takes no window at the server over the limit, provided that each earlier one had arrived by the time that it counts from.
-- A request counts from no sooner than its reply, or than the end of its timeout if it may have been charged without an answer. Nothing more is sent until that time has come, and any wait that was read from the reply has passed. Not every wait can be read: see NOTES.md and REVIEWS.md.
+- A request counts from no sooner than its reply, or than the end of its timeout if it may have been charged without an answer. Nothing more is sent until that time has come, and any wait that was read from the reply has passed. If the reply was found to be a 429 or 503 with headers that couldn't all be read, that wait is at least a window.
 - The wait and the time left to arrive are saved with the request's outcome. A new run counts the last `--limit` saved requests, and keeps to their waits unless those were forgotten. It gives a request with no saved outcome at least the whole timeout that it was sent with.
 - A wait is only forgotten as a run with `--forget-wait` starts. Its request is still counted, and keeps its time to arrive.
 
@@ -155,7 +159,7 @@ Each of these is proved by itself, in terms of this machine's clocks. That toget
 The program stops with a panic if it's about to send any query but the first unanswered one, or to save a reuse that the ledger wouldn't accept, or finds that a request it has sent didn't fit in the window.
 
 ## What's only tested
-- Reading the query file, the ledger's file, and a response's body and `Retry-After`. Also the names in a request's JSON, and that different texts have different keys.
+- Reading the query file, the ledger's file, and a response's headers and body. Also the names in a request's JSON, and that different texts have different keys.
 - That the program gets on with its work: it retries, waits no longer than it has to, and accepts the ledger that it wrote. So also that it accepts an address when it should, that `--forget-wait` does end a wait, and that a reuse waits for nothing and needs no budget.
 - That a run which exits 2 changes neither the address nor a wait, and that nothing from a `?` on is saved or shown in the refusal.
 - What's printed, and the exit codes.

@@ -2,7 +2,6 @@
 //
 // Sends a file's queries to a noisy-answer server, and prints each answer beside its query.
 import cli
-import client
 import io
 import settings
 import ./journal { History }
@@ -13,6 +12,7 @@ import ./queries { Query }
 import ./report
 import ./sender { Sender }
 import ./server { Server }
+import ./wire
 
 // Every request goes through the function that checks the budget, the pace and the ledger.
 claim never uses network except [Server.ask]
@@ -261,19 +261,23 @@ fn show_plan(options: Options) -> u8 {
   io.report(exit_code, "paced: {report.plan_summary(planned, seconds)}")
 }
 
-fn main() -> u8 {
-  // With --plan, nothing is sent and no file is changed.
+fn run_or_plan() -> u8 {
   claim before run(options) { not options.plan }
-  claim never uses network except [run]
-  claim never uses files except [files.read, run]
 
   options = cli.read<Options>("paced") catch e { return cli.report(e) }
   if options.plan {
     return show_plan(options) catch failure { report_failure(failure) }
   }
 
-  // The sender reports each failed request itself.
-  with Http = client.new_pool(quiet: true) {
-    run(options) catch failure { report_failure(failure) }
-  }
+  run(options) catch failure { report_failure(failure) }
+}
+
+fn main() -> u8 {
+  // With --plan, nothing is sent and no file is changed.
+  claim never uses run except [run_or_plan]
+  claim never uses network except [run]
+  claim never uses files except [files.read, run]
+
+  // The prover can't check a claim about calls in a function that has this `with`.
+  with Http = wire.TappedClient {} { run_or_plan() }
 }

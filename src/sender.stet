@@ -253,6 +253,10 @@ pub fn Sender.answer(edit self, query: Query) {
   var failures = 0
   loop {
     reply = @try_once(query)
+    if reply.may_have_missed_wait {
+      Log.line("paced: the reply's headers couldn't be read, so a wait may have been missed")
+    }
+
     match reply.status {
       :answered => {
         if reply.was_already_charged {
@@ -281,7 +285,9 @@ spec fn is_counted_until(pacer: Pacer, time: MonotonicTime) -> Bool {
 
 spec fn requested_wait(reply: Reply, window: Duration) -> Duration {
   match (reply.wait, reply.status) {
+    (some(wait), _) if reply.may_have_missed_wait => max(wait, window)
     (some(wait), _) => wait
+    (none, _) if reply.may_have_missed_wait => window
     (none, :busy) => window
     (none, _) => 0s
   }
@@ -394,8 +400,10 @@ fn grace_after(reply: Reply, elapsed: Duration, timeout: Duration) -> Duration {
   if reply.outcome is :maybe_charged { max(timeout - elapsed, 0s).round_up(1ms) } else { 0s }
 }
 
-// A busy server that doesn't say how long to wait is given a whole window.
+// A busy server is given a whole window if it doesn't say how long to wait, or may have said more
+// than was read.
 fn wait_after(reply: Reply, window: Duration) -> Duration {
+  if reply.may_have_missed_wait { return max(reply.wait else 0s, window) }
   reply.wait else if reply.status is :busy { window } else { 0s }
 }
 

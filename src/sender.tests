@@ -1,12 +1,13 @@
 // These tests script a server's bytes and timing on a simulated network.
-import client
 import fake_net
+import net { Net }
 import system { FakeDisk }
 import test_peers { with_peers }
 import time
 import web
+import ./wire
 
-with fake_net, Http = client.new_pool(quiet: true), Fs, Disk, FileInfo, FileControl = FakeDisk.new()
+with fake_net, Http = wire.TappedClient {}, Fs, Disk, FileInfo, FileControl = FakeDisk.new()
 
 const usual = Limits { budget: 100, max_requests: 100, window: 1m, timeout: 5s, tries: 3 }
 
@@ -272,14 +273,14 @@ test "a refusal releases the cost unless the key was charged" {
 
 test "a query's ledger entry is on disk before the next request is sent" {
   run = play(queue_costing([1, 2, 3]), [:answer, :charge_in_silence])
-  expect run.ledger.spent == 6 and Http.send.calls.size == 4
+  expect run.ledger.spent == 6 and Net.connect.calls.size == 4
 
   // The server has its line, each earlier request has its two, and this one has its first.
-  expect before Http.send(_, _, _) {
-    FileControl.append.calls.size == 1 + 2 * Http.send.calls.size + 1
+  expect before Net.connect(_, _) {
+    FileControl.append.calls.size == 1 + 2 * Net.connect.calls.size + 1
   }
 
-  expect before Http.send(_, _, _) {
+  expect before Net.connect(_, _) {
     after FileControl.append(_, _) returned _ { Disk.sync_yielding returned :done }
   }
 }

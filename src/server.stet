@@ -5,6 +5,7 @@ import web
 import ./address { Address }
 import ./ledger { Outcome }
 import ./queries { Micros, Query }
+import ./wire
 
 pub type Server { api: web.Client, pub readonly address: Address }
 
@@ -29,6 +30,7 @@ pub data Reply {
   outcome: Outcome,
   was_already_charged: Bool = false,
   wait: Duration? = none,
+  may_have_missed_wait: Bool = false,  // It's a 429 or a 503 whose headers couldn't all be read.
   reason: Text = "",
 }
 
@@ -102,16 +104,22 @@ pub fn Server.ask(self, query: Query) -> Reply {
 
 fn read_response(response: web.Response, now: Moment) -> Reply {
   body = read_body(response.body)
-  wait = requested_wait(response, now)
+  wait = requested_wait(response.headers, now)
   was_already_charged = body.already_charged == true
   if response.status == 200 and body.answer is some(answer) {
     return Reply { status: :answered, outcome: :answered(answer), was_already_charged, wait }
   }
 
-  status = status_of(response.status, wait is not none)
-  outcome = outcome_of(response.status, body.already_charged)
+  has_all_headers = wire.has_all_headers(response)
   detail = body.error else "no answer"
-  Reply { status, outcome, was_already_charged, wait, reason: "HTTP {response.status}: {detail}" }
+  Reply {
+    status: status_of(response.status, has_all_headers and wait is not none),
+    outcome: outcome_of(response.status, body.already_charged),
+    was_already_charged,
+    wait,
+    may_have_missed_wait: response.status is 429 | 503 and not has_all_headers,
+    reason: "HTTP {response.status}: {detail}",
+  }
 }
 
 // A proxy's error page says nothing about the charge, and nor does a body that was cut off.
@@ -127,10 +135,27 @@ fn read_body(bytes: [u8]) -> Body {
 }
 
 // A date is measured by the server's own clock, in case this machine's is ahead of it.
-fn requested_wait(response: web.Response, now: Moment) -> Duration? {
-  server_now = time.parse_http(response.header("date") else "", now) else now
-  values = response.headers.all("retry-after")  // A gateway may add one of its own.
+fn requested_wait(headers: web.Headers, now: Moment) -> Duration? {
+  dates = possible_values(headers, "date").filter_map(value => time.parse_http(value, now))
+  server_now = dates.first() else now
+  values = possible_values(headers, "retry-after")
   values.filter_map(value => time.parse_retry_after(value, server_now, limit: forever)).max()
+}
+
+// A gateway may add a header of its own, or join two with a comma. A date can have a comma too, so
+// this gives each piece both alone and with the next, for the caller to keep those that it can
+// read.
+fn possible_values(headers: web.Headers, name: Str) -> List<Text> {
+  var values = List<Text>()
+  for header in headers.all(name) {
+    pieces = header.split(',').list()
+    for index, piece in pieces {
+      values.push(piece.trim())
+      if pieces.get(index + 1) is some(next) { values.push("{piece},{next}".trim()) }
+    }
+  }
+
+  values
 }
 
 // These two tables are for a response with no answer. A 409 means that an earlier request with the

@@ -84,6 +84,14 @@ test "a wait until a date is measured by the server's clock" {
   expect reply_to(web.reply(429, "", headers)).wait == 30s
 }
 
+test "the server's clock is the first that a joined Date header gives" {
+  headers = [
+    ("date", "Sun, 06 Nov 1994 08:49:37 GMT, Sun, 06 Nov 1994 08:49:47 GMT"),
+    ("retry-after", "Sun, 06 Nov 1994 08:50:07 GMT"),
+  ]
+  expect reply_to(web.reply(429, "", headers)).wait == 30s
+}
+
 test "a wait until a date is measured by this machine's clock if the server gives no time" {
   until = time.format_http(Clock.now() + 30s)
   expect reply_to(web.reply(429, "", [("retry-after", until)])).wait is some(wait)

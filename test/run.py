@@ -12,7 +12,7 @@ import time
 
 arrivals = []  # the time and the key of each request
 charges = {}
-moves = []  # what to do with the next requests, in place of answering them
+moves = []  # what to do with the next requests, in place of answering them, or the bytes to reply with
 
 
 class NoisyServer(http.server.BaseHTTPRequestHandler):
@@ -28,6 +28,12 @@ class NoisyServer(http.server.BaseHTTPRequestHandler):
             return self.reply(429, {}, retry_after=2)
         if move == "ask to wait for years":
             return self.reply(400, {}, retry_after=1_800_000_000)
+
+        if isinstance(move, bytes):
+            self.close_connection = True
+            with contextlib.suppress(ConnectionError):  # The client may not read it all.
+                self.wfile.write(move)
+            return
 
         was_charged = key in charges
         charges[key] = question["cost"]
@@ -67,6 +73,7 @@ def check_run(arguments, exit_code, answered):
         expected.append([str(position), text, str(cost), f"{len(text)}.5", str(total)])
     assert list(csv.reader(run.stdout.splitlines())) == expected, run.stdout[:1000]
     assert len(charges) == len(answered) and sum(charges.values()) == total
+    return run.stderr
 
 
 def test_bad_day():
@@ -103,6 +110,19 @@ def test_moved_during_a_mistaken_wait():
     check_run(command("moved", queries, options, "/new/"), 0, queries)
     with open("moved/ledger.jsonl") as ledger:
         assert "hush" not in ledger.read() + refused.stderr
+
+
+def test_waits_in_faulty_headers():
+    queries = [(10, "count")]
+    moves.extend([
+        b"HTTP/1.1 503 Busy\r\nRetry-After: 1, 3\r\n" + b"Transfer-Encoding: chunked\r\n" * 2 + b"\r\n0\r\n\r\n",
+        b"HTTP/1.1 429 Busy\r\nRetry-After: 3\r\nPadding: " + b"x" * 1_000_000 + b"\r\n\r\n",
+    ])
+    options = "--budget 10 --limit 10 --window 1s --timeout 2s --tries 1"
+    messages = check_run(command("faulty", queries, options), 0, queries)
+    times = [at for at, _ in arrivals]
+    assert len(times) == 3 and times[1] - times[0] >= 3 and times[2] - times[1] >= 3, times
+    assert messages.count("a wait may have been missed") == 1, messages
 
 
 def test_long_file():
@@ -181,6 +201,7 @@ threading.Thread(target=server.serve_forever, daemon=True).start()
 for test in [
     test_bad_day,
     test_moved_during_a_mistaken_wait,
+    test_waits_in_faulty_headers,
     test_long_file,
     test_plans_during_a_run,
     test_long_plan,
