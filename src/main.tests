@@ -1308,3 +1308,48 @@ test "once its damaged lines are removed, the same file rebuilds the ledger at n
     expect Peers.total() == 100 and Peers.kept_to_limit()
   })
 }
+
+// ## Tries that send nothing
+
+test "refused connections don't use up the limit, of a later run or of a plan" {
+  with_queries("5 count\n", () => {
+    options = "--ledger book --budget 100 --limit 5 --window 24h"
+    expect run_command("queries --server http://127.0.0.1:9 {options}").exit_code == 4
+
+    corrected = "queries --server {peer_address("noise")} {options}"
+    expect run_command("{corrected} --plan").stderr == plan_summary("1 of 1", 0, 5)
+    expect start_command(corrected).wait_for_exit(1s) == 0
+  })
+}
+
+test "a refused connection uses up a try and its pause, and an older ledger's tries still count" {
+  with_queries("5 a\n6 b\n", () => {
+    write_file(ledger_path, offline_server_line + request_lines(1, "a", 5, `"had_no_effect"`))
+    command = "queries --server http://127.0.0.1:9 --ledger book --limit 2 --window 24h --tries 3"
+    process = start_command("{command} --budget 100")
+    expect process.wait_for_exit(3s) is none and process.wait_for_exit(400ms) == 4
+    expect process.stdout() == report.header and process.stderr().contains("answered 0 of 2")
+
+    expect run_command("{command} --budget 10 --plan") == CommandResult {
+      exit_code: 1,
+      stdout: plan_text(["1,a,5,new,yes,5,5,", "2,b,6,new,no,11,-1,"]),
+      stderr: plan_summary("1 of 2", 0, 11),
+    }
+
+    expect run_command("{command} --budget 11 --plan") == CommandResult {
+      stdout: plan_text(["1,a,5,new,yes,5,6,", "2,b,6,new,yes,11,0,"]),
+      stderr: plan_summary("2 of 2", 86_397, 11),
+    }
+  })
+}
+
+test "a run sends at its next try once an outage is over" {
+  with_queries("5 count\n", () => {
+    set_peer("noise", :down)
+    process = start_command(one_at_a_time())
+    wait(5s)
+
+    set_peer("noise", :ok)
+    expect process.wait_for_exit(2s) is none and process.wait_for_exit(1s) == 0
+  })
+}
