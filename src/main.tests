@@ -1353,3 +1353,34 @@ test "a run sends at its next try once an outage is over" {
     expect process.wait_for_exit(2s) is none and process.wait_for_exit(1s) == 0
   })
 }
+
+type FailedTries = Int where 0 <= it <= 4
+data Outage { tries: FailedTries, next_wait: Tens, rest: Tens }
+type Outages = List<Outage> where it.size <= 6
+
+fn is_about(time: MonotonicTime, due: MonotonicTime) -> Bool { due <= time < due + 1s }
+
+// After each outage, a run has budget for one more query.
+test "through any outages, each try goes just when the requests that arrived allow" (
+  outages: Outages,
+) {
+  set_time_limit(120s)
+  with_queries("1 count\n".repeat(10), () => {
+    for index, outage in outages {
+      if outage.tries > 0 {
+        set_peer("noise", :down)
+        pauses = 1s * (2.pow(outage.tries - 1) - 1)
+        last_try = max(Clock.monotonic(), Peers.next_turn()) + pauses
+        expect run_command(arguments(more: "--tries {outage.tries}")).exit_code == 4
+        expect is_about(Clock.monotonic(), last_try)
+      }
+
+      set_peer("noise", :ok)
+      due = max(Clock.monotonic(), Peers.next_turn())
+      Peers.wait = 10s * outage.next_wait
+      expect_run_to_keep_to_plan(arguments(budget: index + 1), index + 1)
+      expect Peers.arrivals.size == index + 1 and is_about(Peers.arrivals[index], due)
+      wait(10s * outage.rest)
+    }
+  })
+}
