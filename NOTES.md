@@ -16,6 +16,7 @@
 10. A reused answer is just what the server answered to an earlier query with the same text and cost.
 11. Reusing an answer sends nothing, and adds nothing to the total spent.
 12. A run never removes more from my ledger than one unfinished entry, and says when it does.
+13. A try known to have sent nothing never uses up my limit, or makes a run forget a real request or wait.
 
 ## Other rules
 - The server's protocol is the one in README.md, and has no sign-in.
@@ -32,6 +33,7 @@
 - An address is checked before the file is compared with the ledger. A hold of cost 0 ties a ledger to its server as any other does.
 - Waits and the count of requests belong to the ledger, so they also carry over when one with nothing answered or held takes another address.
 - A request counts toward the limit from when it ends. If it has no answer and may have been charged, as after any 5xx, that's the end of its timeout, and nothing is sent until then, even if the server asked for a shorter wait. One that was cut off by a kill is given a whole timeout from the start of the next run: its own or that run's, whichever is longer.
+- A try is known to have sent nothing if the name wasn't found, the connection wasn't made or was closed before it took any of the request, or the TLS handshake failed. One that's turned down for want of a client certificate counts toward the limit, since its request may have left. So does any that was cut off by a kill, or whose outcome couldn't be saved, or that an earlier build saved.
 - Tries are at least 1 s apart, which doubles with each failure up to a minute. A 429 with no `Retry-After` that can be read is a wait of one window. A 503 whose headers are whole and have none is just a failure.
 - A wait has no upper limit, and nor has the number of waits.
 - `--forget-wait` drops, for good, every wait that the server asked of earlier runs, including the window that stands in for a `Retry-After` that's missing or couldn't be read. Earlier requests still count toward the limit, and one that may be on its way still gets its time to arrive. With no wait left by this machine's clock, it does nothing.

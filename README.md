@@ -24,7 +24,7 @@ The answers go to standard output as CSV, as they come, and messages go to stand
 
 Spending is recorded in the `--ledger` folder. Keep one folder and one file for each budget, and add new queries at the file's end. It's safe to stop the program at any time. The next run prints the answers that it has, and carries on.
 
-`--timeout` (10s) limits each request, and `--tries` (5) is how often a query may fail before the run stops.
+`--timeout` (10s) limits each request, and `--tries` (5) is how often a query may fail before the run stops. A try that certainly sent none of its request, as when the connection is refused, is one of those, but doesn't count toward `--limit`.
 
 ## Reusing an answer
 With `--reuse`, a query with exactly the text and cost of an answered one takes the earliest such answer, and isn't sent. Without it, or at another cost, a repeat is sent and charged.
@@ -137,6 +137,7 @@ These rules start from what the program has read. Reading the query file, the le
 **The limit**
 
 Each of these is proved by itself, in terms of this machine's clocks. That together they keep to the limit at a real server is only tested, and rests on the limits in NOTES.md.
+- A try is left out of the count just if the HTTP client says that it sent nothing, other than for want of a client certificate. It then changes neither the requests that are counted nor a wait, in its own run or once it's saved and read back. Every other try is a request.
 - A request is only sent when `--limit` and `--window` have room for it, and no wait is left.
 - Such a request takes no window at the server over the limit, provided that each earlier one had arrived by the time that it counts from.
 - A request counts from no sooner than its reply, or than the end of its timeout if it may have been charged without an answer. Nothing more is sent until that time has come, and any wait that was read from the reply has passed. If the reply was found to be a 429 or 503 with headers that couldn't all be read, that wait is at least a window.

@@ -33,6 +33,7 @@ pub Ending is Json { grace as "grace_ms", wait as "wait_ms" }
 pub data Reuse { query: Flat<Query>, source: Position }
 
 // What earlier runs did. `cut_off` is the request that the last of them stopped during, if any.
+// `endings` leaves out the tries that sent nothing.
 // `address` is the server's, which a new ledger doesn't have yet, and nor do older ones.
 pub data History {
   ledger: Ledger,
@@ -221,7 +222,7 @@ pub fn replay(entries: [Entry]) -> History {
       :sent(request) => {
         outcome: Outcome = match entries.get(index + 1) {
           some(:ended(ending)) => {
-            history.endings.push(ending)
+            if ending.outcome is not :not_sent { history.endings.push(ending) }
             ending.outcome
           }
           some(_) => fail Damaged { line_number: index + 2 }
@@ -289,7 +290,7 @@ pub spec fn is_in_doubt(entries: [Entry], query: Query) -> Bool {
   if earlier.last() is some(previous) and previous.sends(query) and last is :ended(ending) {
     match ending.outcome {
       :answered(_) | :never_charged => false
-      :had_no_effect => is_in_doubt(entries[..entries.size - 2], query)
+      :had_no_effect | :not_sent => is_in_doubt(entries[..entries.size - 2], query)
       :maybe_charged => true
     }
   } else {
@@ -297,10 +298,15 @@ pub spec fn is_in_doubt(entries: [Entry], query: Query) -> Bool {
   }
 }
 
+// The ending of each try that may have sent something.
 pub spec fn endings_in(entries: [Entry]) -> [Ending] {
   last = entries.last() else return []
   earlier = endings_in(entries[..entries.size - 1])
-  if last is :ended(ending) { earlier + [ending] } else { earlier }
+  if last is :ended(ending) and ending.outcome is not :not_sent {
+    earlier + [ending]
+  } else {
+    earlier
+  }
 }
 
 // How many endings came before the last time that waits were forgotten.
@@ -336,7 +342,8 @@ pub spec fn History.is_of(self, entries: [Entry]) -> Bool {
 // for good, unless the server says later that it has no charge.
 pub proof fn a_charge_is_never_forgotten(entries: [Entry], index: Int, query: Query) {
   require 0 <= index < entries.size and entries[index].sends(query)
-  require entries.get(index + 1) is not some(:ended(Ending { outcome: :had_no_effect, .. }))
+  require entries.get(index + 1)
+    is not some(:ended(Ending { outcome: :had_no_effect | :not_sent, .. }))
   require every later in index + 1..entries.size {
     not entries[later - 1].sends(query)
       or entries[later] is not :ended(Ending { outcome: :never_charged, .. })

@@ -64,6 +64,13 @@ test "forgetting covers the waits before it, and loses no request" {
   expect history_of("{sent}\n{forgot}\n") fails Damaged { line_number: 2 }
 }
 
+test "a try that sent nothing is no request, and leaves an earlier one and its hold as they were" {
+  lost = answered.replace(`{"answered":"4.5"}`, `"maybe_charged"`)
+  unsent = answered.replace(`{"answered":"4.5"}`, `"not_sent"`)
+  expect history_of("{sent}\n{unsent}\n") == history_of("")
+  expect history_of("{sent}\n{lost}\n{sent}\n{unsent}\n") == history_of("{sent}\n{lost}\n")
+}
+
 test "a reused answer is read back, and isn't a request" {
   repeat = Query { ..query, position: 2 }
   _ = history_of("{sent}\n{answered}\n")

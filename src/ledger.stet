@@ -59,6 +59,7 @@ pub type Outcome =
   | never_charged  // The server refused the query for good, and says that its key has no charge.
   | had_no_effect  // This request charged nothing, but an earlier one may have.
   | maybe_charged
+  | not_sent  // It had no effect because none of it left, so it was no request at all.
 
 pub type Refusal = out_of_order | over_budget
 
@@ -124,7 +125,8 @@ pub fn Ledger.settle(edit self, take charge: Charge, outcome: Outcome) {
   }
 
   // A cost stays held for as long as the server may have charged it without answering.
-  claim if outcome is :maybe_charged or (outcome is :had_no_effect and old charge.was_held) {
+  claim if outcome is :maybe_charged
+      or (outcome is :had_no_effect | :not_sent and old charge.was_held) {
     @held == old @held
   } else {
     @held == (old @held).filter(other => other != settled)
@@ -139,7 +141,7 @@ pub fn Ledger.settle(edit self, take charge: Charge, outcome: Outcome) {
   match outcome {
     :answered(value) => @confirm(query, value)
     :never_charged => @release(query)
-    :had_no_effect => if not was_held { @release(query) }
+    :had_no_effect | :not_sent => if not was_held { @release(query) }
     :maybe_charged => {}
   }
 }

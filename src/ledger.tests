@@ -33,12 +33,13 @@ test "the largest costs don't overflow" {
 }
 
 test "only the server's word releases a cost that's in doubt" {
+  harmless = each(Outcome.had_no_effect, Outcome.not_sent)
   var ledger = Ledger.new()
-  ledger.send(first, 100, :had_no_effect)
+  ledger.send(first, 100, harmless)
   expect ledger.held.is_empty()
 
   ledger.send(first, 100, :maybe_charged)
-  ledger.send(first, 100, :had_no_effect)
+  ledger.send(first, 100, harmless)
   expect ledger.held == [first]
 
   ledger.send(first, 100, :never_charged)

@@ -316,15 +316,20 @@ fn Sender.try_once(edit self, query: Query) -> Reply {
     }
   }
 
-  // The pacer counts each request once.
-  claim @pacer.ends.size == old @pacer.ends.size + Server.ask.calls.size
+  // The pacer counts each request once. A try that sends nothing leaves it just as it was.
+  claim if any Server.ask(_, _) returned reply { reply.outcome is not :not_sent } {
+    @pacer.ends.size == old @pacer.ends.size + 1
+  } else {
+    identical(@pacer, old @pacer)
+  }
 
   // A request is counted from no sooner than its reply, and so is the wait that it asks for.
   claim after Server.ask(_, _) returned reply {
-    any Clock.monotonic() returned ended {
-      is_counted_until(@pacer, ended)
-        and @pacer.paused_until >= ended + requested_wait(reply, @limits.window)
-    }
+    reply.outcome is :not_sent
+      or any Clock.monotonic() returned ended {
+        is_counted_until(@pacer, ended)
+          and @pacer.paused_until >= ended + requested_wait(reply, @limits.window)
+      }
   }
 
   // One that may still be on its way is counted from the end of its timeout.
@@ -347,7 +352,8 @@ fn Sender.try_once(edit self, query: Query) -> Reply {
           and ending.outcome == reply.outcome
           and ending.wait == requested_wait(reply, @limits.window)
           and Clock.now returned ending.at
-          and any Clock.monotonic() returned ended { @pacer.ends.last() == ended + ending.grace }
+          and (reply.outcome is :not_sent
+            or any Clock.monotonic() returned ended { @pacer.ends.last() == ended + ending.grace })
       }
     }
   }
@@ -365,7 +371,7 @@ fn Sender.try_once(edit self, query: Query) -> Reply {
 
   wait_for_turn(@pacer)
   @journal.save(:sent(Request { query: Flat(query), timeout: @limits.timeout })) catch e {
-    @ledger.settle(charge, :had_no_effect)
+    @ledger.settle(charge, :not_sent)
     fail e
   }
 
@@ -374,7 +380,7 @@ fn Sender.try_once(edit self, query: Query) -> Reply {
   ended = Clock.monotonic()
   grace = grace_after(reply, ended - started, @limits.timeout)
   wait = wait_after(reply, @limits.window)
-  @pacer.count(ended + grace, ended + wait)
+  if reply.outcome is not :not_sent { @pacer.count(ended + grace, ended + wait) }
   @journal.save(:ended(Ending { outcome: reply.outcome, at: Clock.now(), grace, wait })) catch e {
     @ledger.settle(charge, :maybe_charged)  // That's how the next run will find it.
     fail e
@@ -383,7 +389,7 @@ fn Sender.try_once(edit self, query: Query) -> Reply {
   // The request's two entries only bear on whether its own query is in doubt.
   prove every other: Query {
     is_in_doubt(@journal.entries, other)
-      == if other != query or reply.outcome is :had_no_effect {
+      == if other != query or reply.outcome is :had_no_effect | :not_sent {
         is_in_doubt(old @journal.entries, other)
       } else {
         reply.outcome is :maybe_charged

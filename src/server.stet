@@ -65,13 +65,24 @@ pub fn Server.ask(self, query: Query) -> Reply {
   // A request is only taken to have charged nothing if it never left, or the server turned it down.
   claim any web.Client.send(_, _, _) returned sent {
     match result.outcome {
+      :not_sent => sent is :not_sent(_) | :invalid(_)
       :answered(_) => sent is :response(response) and response.status == 200
       :never_charged =>
         sent is :response(response) and is_turned_down(response) and response.status != 429
-      :had_no_effect => sent is :not_sent(_) | :invalid(_)
-        or (sent is :response(response) and is_turned_down(response))
+      :had_no_effect =>
+        sent is :not_sent(_) or (sent is :response(response) and is_turned_down(response))
       :maybe_charged => true
     }
+  }
+
+  // It's taken to have sent nothing just if the HTTP client is sure of that, and then has no wait.
+  claim any web.Client.send(_, _, _) returned sent {
+    (result.outcome is :not_sent)
+      == (sent is :not_sent(_) | :invalid(_) and sent is not :not_sent(:needs_client_certificate))
+  }
+
+  claim if result.outcome is :not_sent {
+    result.wait is none and not result.may_have_missed_wait and result.status is not :busy
   }
 
   key = query.key()
@@ -90,10 +101,11 @@ pub fn Server.ask(self, query: Query) -> Reply {
     :response(response) => read_response(response, Clock.now())
     :not_sent(cause) => Reply {
       status: if cause.is_lasting() { :refused } else { :failed },
-      outcome: :had_no_effect,
+      // With TLS 1.3, a server only turns down a client's certificate once the request has left.
+      outcome: if cause is :needs_client_certificate { :had_no_effect } else { :not_sent },
       reason: sent.describe(),
     }
-    :invalid(_) => Reply { status: :refused, outcome: :had_no_effect, reason: sent.describe() }
+    :invalid(_) => Reply { status: :refused, outcome: :not_sent, reason: sent.describe() }
     :timed_out | :lost(_) | :canceled(_) | :truncated(_, _) | :too_large(_, _) => Reply {
       status: :failed,
       outcome: :maybe_charged,

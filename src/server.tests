@@ -39,8 +39,9 @@ test "a success with no number in it is tried again, and may have been charged" 
 
 test "a request with no reply may have been charged, unless it never left" {
   expect meaning_of(:timed_out) == (:failed, :maybe_charged)
-  expect meaning_of(:not_sent(:timed_out)) == (:failed, :had_no_effect)
-  expect meaning_of(:not_sent(:denied)) == (:refused, :had_no_effect)
+  expect meaning_of(:not_sent(:timed_out)) == (:failed, :not_sent)
+  expect meaning_of(:not_sent(:denied)) == (:refused, :not_sent)
+  expect meaning_of(:not_sent(:needs_client_certificate)) == (:refused, :had_no_effect)
 }
 
 test "only a final refusal that says so clears a key" {
