@@ -1384,3 +1384,22 @@ test "through any outages, each try goes just when the requests that arrived all
     }
   })
 }
+
+// ## A new ledger
+
+fn new_ledger_in(folder: Str) -> Text { "paced: starting a new ledger in {folder}\n" }
+
+test "a run with a mistyped ledger says that it's starting a new one, and goes on" {
+  with_queries("70 b\n", () => {
+    write_file(ledger_path, offline_server_line + request_lines(1, "a", 60, `"maybe_charged"`))
+    command =
+      "queries --server http://127.0.0.1:9 --ledger Book --budget 69 --limit 10 --window 60s"
+    expect run_command(command) == CommandResult {
+      exit_code: 1,
+      stdout: report.header,
+      stderr: new_ledger_in("Book")
+        + "paced: stopped before query 1, which costs 70 with 69 remaining\n"
+        + "paced: answered 0 of 1, and spent 0 of 69 micro-units\n",
+    }
+  })
+}
