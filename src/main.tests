@@ -1403,3 +1403,27 @@ test "a run with a mistyped ledger says that it's starting a new one, and goes o
     }
   })
 }
+
+test "just a run whose ledger has no entries says so, before it sends, with the folder as given" {
+  with_queries("5 count\n", () => {
+    folder = each("Book", "./Book/", "my books/é")
+    older_line = request_lines(1, "count", 5, `"had_no_effect"`).lines()[0] + "\n"
+    (file, contents, is_new) = each(
+      ("elsewhere", "", true),
+      ("{folder}/other", "", true),
+      ("{folder}/ledger.jsonl", "", true),
+      ("{folder}/ledger.jsonl", `{"server":"ht`, true),
+      ("{folder}/ledger.jsonl", offline_server_line, false),
+      ("{folder}/ledger.jsonl", older_line.replace("count", "sum x"), false),
+    )
+    write_file(file.replace("./Book/", "Book"), contents)
+    set_peer("noise", :slow(5s))
+    command = at_peer("noise", "--moved").replace("book", "'{folder}'")
+    process = start_command(command)
+    expect process.wait_for_exit(1s) is none and Peers.arrivals.is_empty()
+    expect process.stderr().count(new_ledger_in(folder)) == if is_new { 1 } else { 0 }
+
+    expect process.wait_for_exit(1m) == 0
+    expect not run_command(command).stderr.contains("new ledger")
+  })
+}
