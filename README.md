@@ -16,13 +16,14 @@ Then pass the budget and the request limit that the server states:
 
 The answers go to standard output as CSV, as they come, and messages go to standard error:
 
+    paced: starting a new ledger in spending
     position,query,cost,answer,total_spent
     1,count where age > 40,250000,1041.7,250000
     2,"sum income where region = ""north""",500000,88213.2,750000
     paced: stopped before query 3, which costs 400000 with 250000 remaining
     paced: answered 2 of 3, and spent 750000 of 1000000 micro-units
 
-Spending is recorded in the `--ledger` folder. Keep one folder and one file for each budget, and add new queries at the file's end. It's safe to stop the program at any time. The next run prints the answers that it has, and carries on.
+Spending is recorded in the `--ledger` folder. Keep one folder and one file for each budget, and add new queries at the file's end. It's safe to stop the program at any time. The next run prints the answers that it has, and carries on. A run whose ledger has no entries yet says "starting a new ledger" before it sends anything, and then goes on. If you've run before, stop it and check the folder's name.
 
 `--timeout` (10s) limits each request, and `--tries` (5) is how often a query may fail before the run stops. A try that certainly sent none of its request, as when the connection is refused, is one of those, but doesn't count toward `--limit`.
 

@@ -49,6 +49,8 @@ pub data Damaged { line_number: Int }
 // file, and those that have been saved since.
 pub type Journal { log: io.Appender, pub readonly entries: ProofOnly<List<Entry>> }
 
+pub fn Journal.is_empty(self) -> Bool { @log.size == 0 }
+
 // The entry is durable once this returns.
 pub fn Journal.save(edit self, entry: Entry) {
   claim @entries == if succeeds { old @entries + [entry] } else { old @entries }

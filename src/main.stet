@@ -4,6 +4,7 @@
 import cli
 import io
 import settings
+import system
 import ./journal { History }
 import ./ledger { Ledger }
 import ./pacer
@@ -142,6 +143,10 @@ fn start(options: Options, queue: [Query]) -> Sender {
   remote = options.remote()
   (file, history) = load_ledger(() => journal.open(options.ledger.path()))
   check_history(history, options, remote, queue)
+  if file.is_empty() {
+    Log.line("paced: starting a new ledger in {system.unquoted_line(options.ledger.text())}")
+  }
+
   Sender.new(remote, options.limits(), file, history, options.forget_wait) catch e {
     fail cannot_write_ledger(e)
   }

@@ -87,7 +87,8 @@ test "it stops before a query that the budget can't cover" {
     expect run_command(arguments(budget: 99)) == CommandResult {
       exit_code: 1,
       stdout: first_two_rows,
-      stderr: "paced: stopped before query 3, which costs 40 with 39 remaining\n"
+      stderr: new_ledger_in("book")
+        + "paced: stopped before query 3, which costs 40 with 39 remaining\n"
         + "paced: answered 2 of 3, and spent 60 of 99 micro-units\n",
     }
 
@@ -114,7 +115,8 @@ test "a refused query costs nothing, and can be corrected" {
     expect run_command(arguments()) == CommandResult {
       exit_code: 3,
       stdout: report.header + "1,count,30,5.5,30\n",
-      stderr: "paced: query 2 was refused: \"HTTP 400: no such column\"\n"
+      stderr: new_ledger_in("book")
+        + "paced: query 2 was refused: \"HTTP 400: no such column\"\n"
         + "paced: answered 1 of 2, and spent 30 of 100 micro-units\n",
     }
 
