@@ -1429,3 +1429,18 @@ test "just a run whose ledger has no entries says so, before it sends, with the 
     expect not run_command(command).stderr.contains("new ledger")
   })
 }
+
+// ## CRs in the query file
+
+test "a file with CRs alone is refused, even if it begins with a comment" {
+  (file, line_number) =
+    each(("5 a\r6 b", 1), ("# a\r5 a\r", 1), ("5 a\r\n# second table\r6 b\r7 c\r", 2))
+  with_queries(file, () => {
+    expect run_command(arguments(more: each("", "--plan"))) == CommandResult {
+      exit_code: 2,
+      stderr: "paced: line {line_number}: the line has a carriage return (CR) in the middle, and lines have to end in LF or CR LF\n",
+    }
+
+    expect Peers.arrivals.is_empty()
+  })
+}
