@@ -45,3 +45,44 @@ test "a query's source is the first one with exactly its text and cost" {
   expect sources(queue, true) == [none, none, none, 1, 2, 1, none, 7]
   expect sources(queue, false) == List.filled(8, none)
 }
+
+type Line = query | comment | blank
+
+table LineEnd | text: Str {
+  lf          | "\n"
+  cr_lf       | "\r\n"
+  lf_cr       | "\n\r"
+  cr_cr_lf    | "\r \r\n"
+  cr          | "\r"
+}
+
+test "whatever ends its lines, a file is read as it was meant, or refused where a CR joins two" (
+  lines: List<(Line, LineEnd)>,
+) {
+  var file = "", meant = List<Query>(), first_joined: Int? = none, has_text_since_lf = false
+  for (line, end) in lines {
+    if line is not :blank {
+      if has_text_since_lf and first_joined is none { first_joined = file.count("\n") + 1 }
+      has_text_since_lf = true
+    }
+
+    match line {
+      :query => {
+        file += "5 count"
+        meant.push(Query { position: meant.size + 1, text: "count", cost: 5 })
+      }
+      :comment => file += "# note"
+      :blank => {}
+    }
+
+    file += end.text
+    if end is not :cr { has_text_since_lf = false }
+  }
+
+  read = parse(file) catch bad {
+    expect bad.line_number == first_joined
+    return
+  }
+
+  expect read == meant and first_joined is none
+}
