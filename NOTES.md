@@ -1,7 +1,7 @@
 # Notes
 
 ## Open question
-- Should `--reuse` apply to a repeat that was already sent, and may have been charged? It does for now, so the tables agree and nothing more is sent. But the server may have charged, so the cost stays held for good. Sending it again would leave the same budget and settle the hold, but give another number.
+- Should a line with a CR in the middle be let through if an earlier build has already had it answered? It's refused for now, like any other. But an answered query has to stay as it is, so that ledger can't be used until its text is edited by hand, as README.md says.
 
 ## Rules that must always hold
 1. I'm charged once for a query, however many times it's sent: the ledger's total is the sum of the costs of the answered queries, where a reused answer costs 0.
@@ -23,7 +23,7 @@
 - The analyst passes the server's limit and budget as options. The server isn't asked for them.
 - A query that's never answered isn't in the total, but its cost is held back from the remaining budget until a reply settles it.
 - A file is refused unless every answered query is still in its place, since one that moves would be charged again under a new key.
-- A position counts queries, so blank lines and lines that begin with # can be added anywhere. ASCII spaces around a query aren't part of its text. A line ends at LF or CR LF, and not at a CR alone.
+- A position counts queries, so blank lines and lines that begin with # can be added anywhere. ASCII spaces around a query aren't part of its text. A line ends at LF or CR LF. CRs at either end of it are ignored, and one in the middle makes it a bad line, even if it's a comment.
 - The text is sent as it is. Whether it's a valid count or sum is for the server to say.
 - A cost may be 0. One bad line stops the run before anything is sent.
 - The run stops at the first query that's over budget or refused, even if a later one would go through.
@@ -38,7 +38,7 @@
 - A wait has no upper limit, and nor has the number of waits.
 - `--forget-wait` drops, for good, every wait that the server asked of earlier runs, including the window that stands in for a `Retry-After` that's missing or couldn't be read. Earlier requests still count toward the limit, and one that may be on its way still gets its time to arrive. With no wait left by this machine's clock, it does nothing.
 - With `--reuse`, a query with exactly the text and written cost of an answered one takes the earliest such answer, even during a wait or with the budget overspent. That goes for a cost of 0 too. No answer is taken beyond the query that a run stops at.
-- Reusing an answer releases no hold, not even the query's own (rule 3). A plan gives that query the cost 0, and lists its hold as `dropped`.
+- A repeat that was already sent, and may have been charged, reuses the answer too. Reusing an answer releases no hold, not even the query's own (rule 3). A plan gives that query the cost 0, and lists its hold as `dropped`.
 - Only the run that takes an answer says that it's reused. Later runs just print its row.
 - A run that exits 2 changes neither the address nor a wait.
 - The ledger's end is an unfinished entry if it's the start of a line just as the program writes it, or all of one but its LF. A run drops it as it opens the ledger, even if the run is then refused for its file or address. A plan leaves it out without a word. An entry that's out of order is damage.

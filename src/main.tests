@@ -1444,3 +1444,15 @@ test "a file with CRs alone is refused, even if it begins with a comment" {
     expect Peers.arrivals.is_empty()
   })
 }
+
+test "a ledger that has had a query with a CR answered can be mended as README.md says" {
+  with_queries("5 a\r6 b\n", () => {
+    saved = offline_server_line + request_lines(1, `a\r6 b`, 5, `{"answered":"41.5"}`)
+    write_file(ledger_path, saved)
+    expect run_offline(100).exit_code == 2
+
+    write_file("queries", "5 a 6 b\n")
+    write_file(ledger_path, saved.replace(`\r`, " "))
+    expect run_offline(100).stdout == report.header + "1,a 6 b,5,41.5,5\n"
+  })
+}

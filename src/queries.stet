@@ -27,6 +27,7 @@ pub proof fn positions_have_different_keys(a: Query, b: Query) {
 pub table Mistake | message: LogLine {
   bad_cost        | "the line has to begin with a cost in whole micro-units, such as 250000"
   no_text         | "the cost has no query after it"
+  inner_cr        | "the line has a carriage return (CR) in the middle, and lines have to end in LF or CR LF"
 }
 
 pub data BadLine { line_number: Int, mistake: Mistake }
@@ -42,9 +43,10 @@ pub fn parse(file: Str) -> List<Query> {
   var queries = List<Query>()
   for index, whole_line in file.trim_prefix("\u{feff}").lines() {
     line = whole_line.trim()
+    line_number = index + 1
+    if line.has('\r') { fail BadLine { line_number, mistake: :inner_cr } }
     if line.is_blank() or line.starts_with("#") { continue }
 
-    line_number = index + 1
     cost_end = line.find_in(blanks) else line.size
     cost = parse_cost(line[..cost_end]) else fail BadLine { line_number, mistake: :bad_cost }
     text = line[cost_end..].trim()
