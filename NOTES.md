@@ -52,5 +52,17 @@
 - A plan doesn't check that the ledger could be created or written, or that it's free. A real run can still be refused for those.
 - The request limit is only kept if a request reaches the server within its run's `--timeout` or never, and nobody else uses the same allowance.
 - Time between runs is measured by this machine's clock, so setting it forward shortens a wait that's left from an earlier run.
-- A wait is lost if the run is killed, or the ledger can't be written, between the reply and its entry. The next run then only holds off for `--timeout`.
+- A wait is lost if the run is killed, or the ledger can't be written, between the reply and its entry, or while the reply's body is still coming. The next run then only holds off for `--timeout`.
 - A wait is also lost if the reply's headers break off before it. Only a 429 or a 503 then gets a window and a warning, and the window may be shorter than the wait was.
+- If the clock is set back, a wait that has passed can be kept again, in full, by each run until the clock catches up. `--forget-wait` ends that.
+- Nothing undoes a mistaken `--timeout`. After one 500 with `--timeout 24h`, every later run waits out the day, whatever its own options are.
+- A request that a kill cut off counts toward the limit from the next run, however much later that is. With `--limit 1 --window 24h`, a run a week later waits a day.
+- Whole lines that are lost from the ledger's end can't be noticed, and the budget can then be overspent. Nor has a line a checksum, so a changed digit in an answer or a cost goes unnoticed too.
+- A run with a mistyped `--ledger` says that it's starting a new one, but goes on, and can overspend.
+- Addresses that differ only after a `?` count as one server. After a run with `?dataset=trial`, one with `?dataset=real` prints the trial's answers.
+- A 4xx other than 408 or 409 whose body can't be read holds nothing new, even if that body would have said that the key is charged.
+- A key that's already charged is trusted, even if the ledger never sent it. If the ledger was lost and the query's cost has changed since, the old answer is printed and counted at the new cost.
+- There's no warning when a run buys a query that it still holds at another position, so the server can charge for both.
+- A held repeat that reuses an answer stays held for good.
+- An answer whose body is over 64 KiB fails on every try. The query stays held, and the run can't get past it until it's replaced.
+- A line that only looks like a query is sent. `250 000 count` goes as `000 count` at a cost of 250, and a query that's wrapped onto a line such as `40 and smoker` goes as two. `--plan` shows them first.

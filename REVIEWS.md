@@ -1,4 +1,5 @@
 # Reviews
+The bug and the questions below have all been settled. NOTES.md has the rules and the limits as they are today.
 
 ## 2027-01-07, of 11aa6cf
 One small bug, in keeping a wait. With a sound ledger and a server that keeps to the protocol, I found no double charge, overspent budget, crowded window, wrong answer or panic.
