@@ -5,6 +5,7 @@ import csv
 import http.server
 import json
 import os
+import pathlib
 import re
 import subprocess
 import threading
@@ -196,6 +197,24 @@ def test_long_file_of_repeats():
     assert second.returncode == 0 and second.stdout == first.stdout and len(arrivals) == distinct
 
 
+def test_long_end_of_a_ledger():
+    queries = [(10, "count")]
+    arguments = command("torn", queries, "--budget 10 --limit 10 --window 1s")
+    assert check_run(arguments, 0, queries).startswith("paced: starting a new ledger in torn\n")
+    ledger = pathlib.Path("torn/ledger.jsonl")
+    whole = ledger.read_bytes()
+    torn = whole + b'{"sent":{"position":2,"text":"' + b"x" * 50_000_000
+
+    ledger.write_bytes(torn + b"\0")
+    refused = subprocess.run(arguments, capture_output=True, text=True, timeout=60)
+    assert refused.returncode == 2 and "line 4" in refused.stderr, refused
+    assert ledger.read_bytes() == torn + b"\0"
+
+    ledger.write_bytes(torn)
+    assert "dropped an unfinished entry" in check_run(arguments, 0, queries)
+    assert ledger.read_bytes() == whole
+
+
 server = http.server.ThreadingHTTPServer(("127.0.0.1", int(os.environ["PORT"])), NoisyServer)
 threading.Thread(target=server.serve_forever, daemon=True).start()
 for test in [
@@ -206,6 +225,7 @@ for test in [
     test_plans_during_a_run,
     test_long_plan,
     test_long_file_of_repeats,
+    test_long_end_of_a_ledger,
 ]:
     arrivals.clear()
     charges.clear()
