@@ -187,7 +187,7 @@ def test_long_file_of_repeats():
 
     first = subprocess.run([*arguments, "--reuse"], capture_output=True, text=True, timeout=300)
     assert first.returncode == 0 and len(arrivals) == distinct, first.stderr[-1000:]
-    assert first.stderr.splitlines()[:-1] == [
+    assert first.stderr.splitlines()[:-1] == ["paced: starting a new ledger in repeats"] + [
         f"paced: query {n + 1} reuses the answer to query {n % distinct + 1}" for n in range(distinct, count)
     ]
     for row, expected in zip(csv.DictReader(first.stdout.splitlines()), planned, strict=True):
