@@ -79,7 +79,7 @@ The ledger is the file ledger.jsonl in the `--ledger` folder, with one entry on 
 2. Otherwise delete the damaged line and all that follows it. The ledger now knows nothing of the spending, requests and waits that were there, and the damage can't show how many there were.
 3. Let `--timeout` and a whole window pass, and any wait that the server asked for.
 4. Ask the server's owner what it has charged. Unless you're sure that each query that was sent is still in its place in the file, take what the ledger has lost off `--budget`, for good.
-5. Run the same file, with the same options. A query in its old place has its old key, so it's answered again without a second charge. But a repeat that was once bought isn't counted if it now reuses an answer.
+5. Run the same file, with the same options. A query in its old place has its old key, so it's answered again without a second charge. But if a repeat that was once bought now reuses an answer, take its cost off `--budget` too.
 
 **Whole lines that are lost from the end can't be noticed,** as when an older copy of the ledger is put back. The program takes what's left for the whole ledger, and can then overspend.
 
@@ -165,8 +165,9 @@ The program stops with a panic if it's about to send any query but the first una
 
 ## What's only tested
 - Reading the query file, the ledger's file, and a response's headers and body. Also the names in a request's JSON, and that different texts have different keys.
+- That the code which recovers a response's headers passes each request on once, and unchanged.
 - That the program gets on with its work: it retries, waits no longer than it has to, and accepts the ledger that it wrote. So also that it accepts an address when it should, that `--forget-wait` does end a wait, and that a reuse waits for nothing and needs no budget.
 - That a run which exits 2 changes neither the address nor a wait, and that nothing from a `?` on is saved or shown in the refusal.
 - What's printed, and the exit codes.
 - A plan's time and its counts, that it's refused in a run's words, and that it works on a read-only ledger or beside a run.
-- Recovery from kills, power cuts, disk faults and lost replies, files that are edited between those, and two runs at once. These are simulated, and test/run.py tries the built program against a real socket.
+- Recovery from kills, power cuts, disk faults and lost replies, files that are edited between those, and two runs at once. A line that a power cut has damaged is removed by hand in those tests. These are simulated, and test/run.py tries the built program against a real socket.

@@ -138,7 +138,7 @@ pub fn peek(folder: Path) -> History? {
 // sent or printed on the strength of that line, so it's safe to drop. Any other end is left to be
 // refused as damage, since it can't show how many entries it has replaced.
 fn without_torn_end(contents: [u8]) -> [u8] {
-  // What's lost is a whole last line, with no line end. Nor has it a CR, a zero or any other
+  // All that's lost is a last line with no line end. Nor has it a CR, a zero or any other
   // control character, which could stand for more entries.
   claim contents.starts_with(result)
   claim result == contents or result.is_empty() or result.last() == '\n'

@@ -283,6 +283,6 @@ fn main() -> u8 {
   claim never uses network except [run]
   claim never uses files except [files.read, run]
 
-  // The prover can't check a claim about calls in a function that has this `with`.
+  // The prover can't check a `before` claim beside this provider, so that's in `run_or_plan`.
   with Http = wire.TappedClient {} { run_or_plan() }
 }
