@@ -84,7 +84,7 @@ The ledger is the file ledger.jsonl in the `--ledger` folder, with one entry on 
 **Whole lines that are lost from the end can't be noticed,** as when an older copy of the ledger is put back. The program takes what's left for the whole ledger, and can then overspend.
 
 ## A query with a CR in it
-A line with a CR in the middle is refused, but earlier builds sent it as one query. If one was answered, the ledger still expects it. Copy the ledger's folder, and put a space in place of each such CR, both in that line of the file and in the ledger's `text`, where it's written `\r`. An answered query is never sent again, so that costs nothing. Add the queries that you meant at the file's end.
+A line with a CR in the middle is refused, but earlier builds sent it as one query. If one was answered, the ledger still expects it, and the line is refused all the same. Copy the ledger's folder, and put a space in place of each such CR, both in that line of the file and in the ledger's `text`, where it's written `\r`. An answered query is never sent again, so that costs nothing. Add the queries that you meant at the file's end.
 
 ## Exit codes
 | Exit code | Meaning |
