@@ -3,9 +3,9 @@ import file_details
 import tasks
 import server/scenarios {
   Behavior, main_host, move_clock, set_peer_behavior, set_peer_deadline, wait, CommandResult,
-  FakeResponse, PeerRequest, Peers, peer_address, read_file, run_command, set_peer, start_command,
-  write_file,
+  FakeResponse, PeerRequest, Peers, peer_address, read_file, set_peer, write_file,
 }
+import ./runs/command { Command, offline, offline_url, usual }
 
 with scenarios
 
@@ -69,22 +69,18 @@ fn with_queries(file: Str, scene: fn()) {
   scenarios.run(main, autostart: false, files: [("queries", file)], scene)
 }
 
-fn arguments(budget: Int = 100, more: Str = "") -> Text {
-  "queries --server {peer_address("noise")} --ledger book --budget {budget} --limit 2 --window 60s {more}"
-}
-
 test "each answer is printed beside its query, and a second run sends nothing" {
   with_queries(three_queries, () => {
     summary = "paced: answered 3 of 3, and spent 100 of 100 micro-units\n"
-    expect run_command(arguments()).stdout == all_rows
-    expect run_command(arguments()) == CommandResult { stdout: all_rows, stderr: summary }
+    expect usual.run().stdout == all_rows
+    expect usual.run() == CommandResult { stdout: all_rows, stderr: summary }
     expect Peers.arrivals.size == 3 and Peers.total() == 100
   })
 }
 
 test "it stops before a query that the budget can't cover" {
   with_queries(three_queries, () => {
-    expect run_command(arguments(budget: 99)) == CommandResult {
+    expect Command { budget: 99 }.run() == CommandResult {
       exit_code: 1,
       stdout: first_two_rows,
       stderr: new_ledger_in("book")
@@ -99,12 +95,12 @@ test "it stops before a query that the budget can't cover" {
 test "a query whose replies all come too late is charged once, and the next run gets its answer" {
   with_queries(three_queries, () => {
     set_peer("noise", :slow(15s))
-    first = run_command(arguments(more: "--tries 2"))
+    first = Command { tries: 2 }.run()
     expect first.exit_code == 4 and first.stdout == report.header
     expect first.stderr.contains("spent 0 of 100 micro-units, with 30 more held")
 
     set_peer("noise", :ok)
-    second = run_command(arguments())
+    second = usual.run()
     expect second.exit_code == 0 and second.stdout == all_rows and Peers.total() == 100
     expect second.stderr.contains("query 1 had already been charged")
   })
@@ -112,7 +108,7 @@ test "a query whose replies all come too late is charged once, and the next run 
 
 test "a refused query costs nothing, and can be corrected" {
   with_queries("30 count\n30 sum nothing\n", () => {
-    expect run_command(arguments()) == CommandResult {
+    expect usual.run() == CommandResult {
       exit_code: 3,
       stdout: report.header + "1,count,30,5.5,30\n",
       stderr: new_ledger_in("book")
@@ -121,15 +117,15 @@ test "a refused query costs nothing, and can be corrected" {
     }
 
     write_file("queries", three_queries)
-    expect run_command(arguments()).stdout == all_rows
+    expect usual.run().stdout == all_rows
   })
 }
 
 test "a file in which an answered query has moved is refused" {
   with_queries("30 count\n", () => {
-    expect run_command(arguments()).exit_code == 0
+    expect usual.run().exit_code == 0
     write_file("queries", "5 sum age\n30 count\n")
-    expect run_command(arguments()) == CommandResult {
+    expect usual.run() == CommandResult {
       exit_code: 2,
       stderr: "paced: query 1 was sent as count at a cost of 30, and has to stay that way\n",
     }
@@ -140,24 +136,24 @@ test "a file in which an answered query has moved is refused" {
 
 test "nothing is sent if the file, the ledger or an option is wrong" {
   with_queries("5 count\n7\n", () => {
-    expect run_command(arguments())
+    expect usual.run()
       == CommandResult { exit_code: 2, stderr: "paced: line 2: the cost has no query after it\n" }
 
     write_file("queries", three_queries)
-    for (good, bad) in [
-      ("--limit 2", "--limit 0"),
-      ("60s", "0s"),
-      ("--budget 100", "--budget=-1"),
-      ("http://", "ftp://"),
-      ("queries", "missing"),
-      ("book", "queries"),
+    for command in [
+      Command { limit: 0 },
+      Command { window: 0s },
+      Command { budget: -1 },
+      Command { server: :url("ftp://127.0.0.1:9") },
+      Command { file: "missing" },
+      Command { ledger: "queries" },
     ] {
-      expect run_command(arguments().replace(good, bad)).exit_code == 2
+      expect command.run().exit_code == 2
     }
 
     expect read_file("queries") == three_queries
     write_file("book/ledger.jsonl", "oops\noops\n")
-    expect run_command(arguments())
+    expect usual.run()
       == CommandResult { exit_code: 2, stderr: "paced: the ledger is damaged at line 1\n" }
     expect Peers.arrivals.is_empty()
   })
@@ -165,7 +161,7 @@ test "nothing is sent if the file, the ledger or an option is wrong" {
 
 test "spending stops when nobody is reading the answers" {
   with_queries(three_queries, () => {
-    process = start_command(arguments())
+    process = usual.start()
     process.close_output()
     expect process.wait_for_exit(5m) == 5 and Peers.arrivals.is_empty()
   })
@@ -173,37 +169,28 @@ test "spending stops when nobody is reading the answers" {
 
 // ## From one run to the next
 
-fn one_at_a_time(more: Str = "") -> Text { arguments(more: more).replace("--limit 2", "--limit 1") }
-
-fn kill_after(time: Duration, command: Str) {
-  process = start_command(command)
-  wait(time)
-  process.signal(:kill)
-  _ = process.wait_for_exit(1s)
-}
-
 test "a run counts the requests of the runs before it, and waits no longer than it has to" {
   with_queries(three_queries, () => {
-    expect run_command(arguments(budget: 60)).exit_code == 1
+    expect Command { budget: 60 }.run().exit_code == 1
     wait(20s)
-    expect run_command(arguments()).stdout == all_rows
+    expect usual.run().stdout == all_rows
     expect 60s <= Peers.arrivals[2] - Peers.arrivals[0] < 61s
   })
 }
 
 test "a run can have a lower limit than the last" {
   with_queries(three_queries, () => {
-    expect run_command(arguments(budget: 60)).exit_code == 1
-    expect run_command(one_at_a_time()).stdout == all_rows
+    expect Command { budget: 60 }.run().exit_code == 1
+    expect Command { limit: 1 }.run().stdout == all_rows
     expect 60s <= Peers.arrivals[2] - Peers.arrivals[1] < 61s
   })
 }
 
 test "a clock that's set back costs one window at most" {
   with_queries(three_queries, () => {
-    expect run_command(arguments(budget: 60)).exit_code == 1
+    expect Command { budget: 60 }.run().exit_code == 1
     move_clock(-24h)
-    process = start_command(arguments())
+    process = usual.start()
     expect process.wait_for_exit(59s) is none and process.wait_for_exit(2s) == 0
   })
 }
@@ -215,10 +202,10 @@ test "starting again doesn't shorten a wait that the server asked for" {
       headers: [("retry-after", "300")],
     })
 
-    kill_after(100s, arguments())
+    usual.kill_after(100s)
 
     set_peer_behavior("noise", Behavior {})
-    second = start_command(arguments())
+    second = usual.start()
     expect second.wait_for_exit(199s) is none and Peers.arrivals.is_empty()
     expect second.wait_for_exit(2s) == 0 and second.stderr().contains("waiting")
   })
@@ -227,11 +214,11 @@ test "starting again doesn't shorten a wait that the server asked for" {
 test "a request that a kill cut off is held against the budget, and counts toward the limit" {
   with_queries("60 count\n", () => {
     set_peer("noise", :slow(5s))
-    kill_after(1s, arguments())
+    usual.kill_after(1s)
 
     set_peer("noise", :ok)
     write_file("queries", "40 sum age\n1 sum pay\n")
-    second = run_command(one_at_a_time())
+    second = Command { limit: 1 }.run()
     expect second.exit_code == 1 and second.stdout == report.header + "1,sum age,40,7.5,40\n"
     expect Peers.total() == 100 and Peers.arrivals[1] - Peers.arrivals[0] >= 60s
   })
@@ -240,10 +227,10 @@ test "a request that a kill cut off is held against the budget, and counts towar
 test "a request that reaches the server after its run has ended isn't crowded by the next run" {
   with_queries("30 count\n", () => {
     set_peer("noise", :late(9s))
-    expect run_command(one_at_a_time("--tries 1")).exit_code == 4 and Peers.arrivals.is_empty()
+    expect Command { limit: 1, tries: 1 }.run().exit_code == 4 and Peers.arrivals.is_empty()
 
     set_peer("noise", :ok)
-    expect run_command(one_at_a_time("--tries 1")).exit_code == 0
+    expect Command { limit: 1, tries: 1 }.run().exit_code == 0
     expect 60s <= Peers.arrivals[1] - Peers.arrivals[0] < 62s
   })
 }
@@ -251,10 +238,10 @@ test "a request that reaches the server after its run has ended isn't crowded by
 test "a request that a kill cut off is given a whole timeout, however often the run restarts" {
   with_queries("30 count\n", () => {
     set_peer("noise", :slow(9s))
-    for _ in 0..each(1, 2) { kill_after(1s, one_at_a_time()) }
+    for _ in 0..each(1, 2) { Command { limit: 1 }.kill_after(1s) }
 
     set_peer("noise", :ok)
-    expect run_command(one_at_a_time()).exit_code == 0
+    expect Command { limit: 1 }.run().exit_code == 0
     expect Peers.arrivals.size == 2 and 60s <= Peers.arrivals[1] - Peers.arrivals[0] < 63s
   })
 }
@@ -262,17 +249,17 @@ test "a request that a kill cut off is given a whole timeout, however often the 
 test "a request that a kill cut off keeps its own timeout if the next run has a shorter one" {
   with_queries("30 count\n", () => {
     set_peer("noise", :slow(45s))
-    kill_after(1s, one_at_a_time("--timeout 50s"))
+    Command { limit: 1, timeout: 50s }.kill_after(1s)
 
     set_peer("noise", :ok)
-    expect run_command(one_at_a_time("--timeout 2s")).exit_code == 0
+    expect Command { limit: 1, timeout: 2s }.run().exit_code == 0
     expect Peers.arrivals.size == 2 and 60s <= Peers.arrivals[1] - Peers.arrivals[0] < 67s
   })
 }
 
 test "of two runs at once, one does the work and the other is turned away" {
   with_queries(three_queries, () => {
-    runs = simulate(only: [], () => tasks.map_index(2, _ => run_command(arguments())))
+    runs = simulate(only: [], () => tasks.map_index(2, _ => usual.run()))
     turned_away = CommandResult { exit_code: 2, stderr: "paced: another run is using the ledger\n" }
     expect runs.count(run => run.exit_code == 0 and run.stdout == all_rows) == 1
     expect runs.has(turned_away) and Peers.arrivals.size == 3 and Peers.kept_to_limit()
@@ -283,10 +270,10 @@ test "whatever fails, each query is charged once and the limit holds" {
   set_time_limit(120s)
   with_queries(three_queries + "1 sum pay\n", () => {
     set_peer_deadline("noise", 10s)
-    _ = simulate(() => run_command(arguments()))
+    _ = simulate(() => usual.run())
     remove_any_line_of_zeros()
 
-    last = run_command(arguments())
+    last = usual.run()
     expect last.exit_code == 1 and last.stdout == all_rows
     expect last.stderr.ends_with("answered 3 of 4, and spent 100 of 100 micro-units\n")
     expect Peers.charges.size == 3 and Peers.total() == 100 and Peers.kept_to_limit()
@@ -296,7 +283,7 @@ test "whatever fails, each query is charged once and the limit holds" {
 test "a server that can't be reached costs nothing" {
   with_queries(three_queries, () => {
     set_peer("noise", :down)
-    run = run_command(arguments())
+    run = usual.run()
     expect run.exit_code == 4
     expect run.stderr.ends_with("answered 0 of 3, and spent 0 of 100 micro-units\n")
   })
@@ -304,16 +291,12 @@ test "a server that can't be reached costs nothing" {
 
 // ## One server for each ledger
 
-fn at_peer(name: Str, more: Str = "") -> Text {
-  arguments(more: more).replace(peer_address("noise"), peer_address(name))
-}
-
 test "a trial server's answers aren't printed as the real one's" {
   with_queries("30 count\n30 count\n", () => {
-    expect run_command(at_peer("trial")).exit_code == 0
+    expect Command { server: :peer("trial") }.run().exit_code == 0
 
     write_file("queries", three_queries)
-    real = run_command(arguments())
+    real = usual.run()
     expect real.exit_code == 2 and real.stdout == "" and Peers.arrivals.size == 2
   })
 }
@@ -321,16 +304,16 @@ test "a trial server's answers aren't printed as the real one's" {
 test "another server can't release a cost that's held" {
   with_queries("60 count\n", () => {
     set_peer("noise", :slow(15s))
-    expect run_command(arguments(more: "--tries 1")).exit_code == 4
+    expect Command { tries: 1 }.run().exit_code == 4
     wait(10s)  // The server charges after the run has given up.
 
     refusal = Behavior { response: :status(400), body: `{"already_charged":false}` }
     set_peer_behavior("trial", refusal, optional: true)
-    mistake = run_command(at_peer("trial"))
+    mistake = Command { server: :peer("trial") }.run()
 
     set_peer("noise", :ok)
     write_file("queries", "60 sum x\n")
-    expect run_command(arguments()).exit_code == 1 and Peers.total() == 60
+    expect usual.run().exit_code == 1 and Peers.total() == 60
     expect mistake.exit_code == 2
   })
 }
@@ -338,18 +321,20 @@ test "another server can't release a cost that's held" {
 test "a held query ties the ledger to its server, even if it's free or a kill cut it off" {
   with_queries("0 count\n", () => {
     set_peer("noise", :slow(5s))
-    kill_after(1s, arguments())
-    expect run_command(at_peer("trial")).exit_code == 2
+    usual.kill_after(1s)
+    expect Command { server: :peer("trial") }.run().exit_code == 2
   })
 }
 
 test "with nothing answered or held any address is accepted, and the requests still count" {
   with_queries("30 sum nothing\n", () => {
-    for _ in 0..2 { expect run_command(at_peer("trial")).exit_code == 3 }
+    for _ in 0..2 {
+      expect Command { server: :peer("trial") }.run().exit_code == 3
+    }
 
     write_file("queries", "30 count\n")
-    expect run_command(arguments()).exit_code == 0 and Peers.kept_to_limit()
-    expect run_command(at_peer("trial")).exit_code == 2
+    expect usual.run().exit_code == 0 and Peers.kept_to_limit()
+    expect Command { server: :peer("trial") }.run().exit_code == 2
   })
 }
 
@@ -360,11 +345,8 @@ fn write_older_ledger(cost: Int, outcome: Str, wait_ms: Int = 0) {
   write_file("book/ledger.jsonl", "\{\"sent\":\{{sent}}}\n\{\"ended\":\{{ended}}}\n")
 }
 
-fn run_at(url: Str, more: Str = "") -> CommandResult {
-  run_command(
-    "queries --server {url} --ledger book --budget 100 --limit 10 --window 60s --tries 1 {more}"
-  )
-}
+const at_trial = Command { server: :url("http://localhost:9/trial"), limit: 10, tries: 1 }
+const at_real = Command { ..at_trial, server: :url("http://localhost:9/real") }
 
 const older_answer = CommandResult {
   stdout: report.header + "1,count,5,41.5,5\n",
@@ -374,17 +356,19 @@ const older_answer = CommandResult {
 test "an older ledger accepts any address once, and no key is saved or shown" {
   with_queries("5 count\n", () => {
     write_older_ledger(5, `{"answered":"41.5"}`)
-    expect run_at("http://localhost:9/trial?key=abc") == older_answer
+    expect Command { ..at_trial, server: :url("http://localhost:9/trial?key=abc") }.run()
+      == older_answer
     saved = read_file("book/ledger.jsonl") else panic("there's no ledger")
     expect not saved.contains("abc")
 
-    expect run_at("http://localhost:9/real?key=abc") == CommandResult {
+    elsewhere = Command { ..at_real, server: :url("http://localhost:9/real?key=abc") }
+    expect elsewhere.run() == CommandResult {
       exit_code: 2,
       stderr: "paced: the ledger belongs to http://localhost:9/trial, so pass --moved only if http://localhost:9/real is the same server\n",
     }
 
-    expect run_at(each("http://localhost:9/trial", "HTTP://LOCALHOST:9/trial/?key=abc"))
-      == older_answer
+    same = each("http://localhost:9/trial", "HTTP://LOCALHOST:9/trial/?key=abc")
+    expect Command { ..at_trial, server: :url(same) }.run() == older_answer
     expect read_file("book/ledger.jsonl") == saved
   })
 }
@@ -392,13 +376,13 @@ test "an older ledger accepts any address once, and no key is saved or shown" {
 test "after --moved the new address is needed, and saying it again does nothing" {
   with_queries("5 count\n", () => {
     write_older_ledger(5, `{"answered":"41.5"}`)
-    expect run_at("http://localhost:9/trial") == older_answer
-    expect run_at("http://localhost:9/real", "--moved") == older_answer
+    expect at_trial.run() == older_answer
+    expect Command { ..at_real, moved: true }.run() == older_answer
     saved = read_file("book/ledger.jsonl")
 
-    back = run_at("http://localhost:9/trial")
+    back = at_trial.run()
     expect back.exit_code == 2 and back.stdout == "" and back.stderr.contains("/real")
-    expect run_at("http://localhost:9/real", each("", "--moved")) == older_answer
+    expect Command { ..at_real, moved: each(false, true) }.run() == older_answer
     expect read_file("book/ledger.jsonl") == saved
   })
 }
@@ -406,11 +390,11 @@ test "after --moved the new address is needed, and saying it again does nothing"
 // Both peers lead to one fake server, which has the same keys at either address.
 test "answers, holds, keys and the count of requests move with the server" {
   with_queries(three_queries, () => {
-    expect run_command(at_peer("trial").replace("--budget 100", "--budget 30")).exit_code == 1
+    expect Command { server: :peer("trial"), budget: 30 }.run().exit_code == 1
     set_peer("trial", :slow(5s))
-    kill_after(1s, at_peer("trial"))
+    Command { server: :peer("trial") }.kill_after(1s)
 
-    moved = run_command(arguments(more: "--moved"))
+    moved = Command { moved: true }.run()
     expect moved.exit_code == 0 and moved.stdout == all_rows
     expect moved.stderr.contains("query 2 had already been charged")
     expect Peers.arrivals.size == 4 and Peers.total() == 100 and Peers.kept_to_limit()
@@ -420,9 +404,9 @@ test "answers, holds, keys and the count of requests move with the server" {
 test "a wait moves with the server" {
   with_queries("30 count\n", () => {
     write_older_ledger(30, `"maybe_charged"`, wait_ms: 300_000)
-    kill_after(100s, at_peer("trial"))
+    Command { server: :peer("trial") }.kill_after(100s)
 
-    moved = start_command(arguments(more: "--moved"))
+    moved = Command { moved: true }.start()
     expect moved.wait_for_exit(199s) is none and Peers.arrivals.is_empty()
     expect moved.wait_for_exit(2s) == 0
   })
@@ -430,11 +414,11 @@ test "a wait moves with the server" {
 
 test "a run that exits 2 moves nothing" {
   with_queries("30 count\n", () => {
-    expect run_command(arguments()).exit_code == 0
+    expect usual.run().exit_code == 0
     saved = read_file("book/ledger.jsonl")
 
     write_file("queries", each("5 sum age\n", "oops\n"))
-    expect run_command(at_peer("trial", "--moved")).exit_code == 2
+    expect Command { server: :peer("trial"), moved: true }.run().exit_code == 2
     expect read_file("book/ledger.jsonl") == saved
   })
 }
@@ -451,8 +435,9 @@ test "a wait that's forgotten stays forgotten, and forgetting again does nothing
   with_queries("5 count\n", () => {
     write_older_ledger(5, `"had_no_effect"`, mistaken_wait_ms)
     set_peer("noise", :down)
-    for (path, more) in [("", "--forget-wait"), ("/other", ""), ("", "--forget-wait")] {
-      run = run_at(peer_address("noise") + path, more)
+    for (path, forget_wait) in [("", true), ("/other", false), ("", true)] {
+      url = peer_address("noise") + path
+      run = Command { server: :url(url), limit: 10, tries: 1, forget_wait }.run()
       expect run.exit_code == 4 and run.stdout == report.header
     }
 
@@ -463,22 +448,22 @@ test "a wait that's forgotten stays forgotten, and forgetting again does nothing
 test "a run with nothing to send forgets a wait too, however long" {
   with_queries("30 count\n", () => {
     ask_to_wait(:ok, each("1800000000", "99999999999999999999999"))
-    expect run_command(arguments()).exit_code == 0
-    expect run_command(arguments(more: "--forget-wait")).exit_code == 0
+    expect usual.run().exit_code == 0
+    expect Command { forget_wait: true }.run().exit_code == 0
 
     write_file("queries", "30 count\n30 count\n")
-    expect start_command(arguments()).wait_for_exit(1s) == 0
+    expect usual.start().wait_for_exit(1s) == 0
   })
 }
 
 test "forgetting a wait that has passed does nothing" {
   with_queries("30 count\n", () => {
     ask_to_wait(:ok, "300")
-    expect run_command(arguments()).exit_code == 0
+    expect usual.run().exit_code == 0
     saved = read_file("book/ledger.jsonl")
 
     wait(300s)
-    expect run_command(arguments(more: "--forget-wait")).exit_code == 0
+    expect Command { forget_wait: true }.run().exit_code == 0
     expect read_file("book/ledger.jsonl") == saved
   })
 }
@@ -486,10 +471,10 @@ test "forgetting a wait that has passed does nothing" {
 test "a request whose wait is forgotten still counts toward the limit" {
   with_queries("30 count\n", () => {
     ask_to_wait(:status(429), "999999999")
-    kill_after(10s, one_at_a_time())
+    Command { limit: 1 }.kill_after(10s)
 
     set_peer_behavior("noise", Behavior {})
-    second = start_command(one_at_a_time("--forget-wait"))
+    second = Command { limit: 1, forget_wait: true }.start()
     expect second.wait_for_exit(49s) is none and Peers.arrivals.is_empty()
     expect second.wait_for_exit(2s) == 0
   })
@@ -498,10 +483,10 @@ test "a request whose wait is forgotten still counts toward the limit" {
 test "a request whose wait is forgotten still gets its time to arrive" {
   with_queries("30 count\n", () => {
     ask_to_wait(:status(502), "999999999")
-    expect run_command(arguments(more: "--tries 1 --timeout 30s")).exit_code == 4
+    expect Command { tries: 1, timeout: 30s }.run().exit_code == 4
 
     set_peer_behavior("noise", Behavior {})
-    second = start_command(arguments(more: "--forget-wait"))
+    second = Command { forget_wait: true }.start()
     expect second.wait_for_exit(29s) is none and Peers.arrivals.is_empty()
     expect second.wait_for_exit(2s) == 0
   })
@@ -511,10 +496,10 @@ test "a wait that's asked of the run that forgets is kept, in that run and the n
   with_queries("30 count\n", () => {
     write_older_ledger(30, `"had_no_effect"`, mistaken_wait_ms)
     ask_to_wait(:status(429), "300")
-    kill_after(100s, arguments(more: "--forget-wait"))
+    Command { forget_wait: true }.kill_after(100s)
 
     set_peer_behavior("noise", Behavior {})
-    second = start_command(arguments())
+    second = usual.start()
     expect second.wait_for_exit(199s) is none and Peers.arrivals.is_empty()
     expect second.wait_for_exit(2s) == 0
   })
@@ -523,7 +508,7 @@ test "a wait that's asked of the run that forgets is kept, in that run and the n
 test "a cost stays held when the server moves and its wait is forgotten" {
   with_queries("60 sum x\n", () => {
     write_older_ledger(60, `"maybe_charged"`, mistaken_wait_ms)
-    run = run_at("http://localhost:9/real", "--moved --forget-wait")
+    run = Command { ..offline, limit: 10, moved: true, forget_wait: true }.run()
     expect run.exit_code == 1 and run.stdout == report.header
     expect run.stderr.contains("40 remaining")
   })
@@ -532,12 +517,12 @@ test "a cost stays held when the server moves and its wait is forgotten" {
 test "a run that exits 2 forgets nothing" {
   with_queries("30 count\n", () => {
     ask_to_wait(:ok, "300")
-    expect run_command(arguments()).exit_code == 0
+    expect usual.run().exit_code == 0
     saved = read_file("book/ledger.jsonl")
 
-    expect run_command(at_peer("trial", "--forget-wait")).exit_code == 2
+    expect Command { server: :peer("trial"), forget_wait: true }.run().exit_code == 2
     write_file("queries", "5 sum age\n")
-    expect run_command(arguments(more: "--forget-wait")).exit_code == 2
+    expect Command { forget_wait: true }.run().exit_code == 2
     expect read_file("book/ledger.jsonl") == saved
   })
 }
@@ -570,11 +555,11 @@ table response_for(trouble: Trouble) -> scenarios.PeerResponse {
 fn Attempt.make(self, peer: Str = "noise") -> Text {
   write_file("queries", @file.text)
   set_peer(peer, response_for(@trouble), optional: true)
-  run_until(@finish, at_peer(peer, "--tries 2"))
+  run_until(@finish, Command { server: :peer(peer), tries: 2 })
 }
 
-fn run_until(finish: Finish, command: Str) -> Text {
-  process = start_command(command)
+fn run_until(finish: Finish, command: Command) -> Text {
+  process = command.start()
   match finish {
     :exits => _ = process.wait_for_exit(5m)  // A server that stays busy is waited for forever.
     :killed(seconds) => wait(1s * (seconds % 12))
@@ -667,9 +652,11 @@ test "each mix of addresses and options is refused, waits or sends as it should"
 
       Peers.wait = 10s * choice.wait
       arrivals = Peers.arrivals.size
-      moved = if choice.moved { "--moved" } else { "" }
-      forget_wait = if choice.forget_wait { "--forget-wait" } else { "" }
-      process = start_command(at_peer(choice.peer.name, "{moved} {forget_wait}"))
+      process = Command {
+        server: :peer(choice.peer.name),
+        moved: choice.moved,
+        forget_wait: choice.forget_wait,
+      }.start()
 
       // With the odd second, no kill comes between a reply and its entry, where a wait can be lost.
       exit_code = process.wait_for_exit(10s * choice.length + 1s)
@@ -699,7 +686,7 @@ test "the limit holds for any requests that arrive within their own timeouts" (r
     for run in runs {
       delay = 1s * (run.timeout - 1)
       set_peer("noise", if run.fails_at_once { :late(delay) } else { :slow(delay) }, optional: true)
-      _ = run_until(run.finish, one_at_a_time("--tries 1 --timeout {run.timeout}s"))
+      _ = run_until(run.finish, Command { limit: 1, tries: 1, timeout: 1s * run.timeout })
     }
 
     wait(50s)  // Whatever is still on its way arrives.
@@ -710,11 +697,7 @@ test "the limit holds for any requests that arrive within their own timeouts" (r
 
 // ## Plans
 
-fn plan_at(path: Str, budget: Int, more: Str = "--limit 2 --window 60s") -> CommandResult {
-  run_command(
-    "queries --server http://127.0.0.1:9/{path} --ledger book --budget {budget} --plan {more}"
-  )
-}
+const plan_at_real = Command { server: :url("{offline_url}/real"), plan: true }
 
 fn plan_text(rows: [Str]) -> Text { report.plan_header + rows.join("\n") + "\n" }
 
@@ -730,7 +713,7 @@ test "a plan for a first run shows repeats and where the budget runs out, and ma
   north = `sum income where region = "north"`
   with_queries("# income\n30 {north}\n10 count\n\n30 {north}\n25 Count\n0 count\n", () => {
     changes = disk_changes()
-    expect plan_at("real", 94) == CommandResult {
+    expect Command { ..plan_at_real, budget: 94 }.run() == CommandResult {
       exit_code: 1,
       stdout: plan_text([
         `1,"sum income where region = ""north""",30,new,yes,30,64,`,
@@ -742,7 +725,7 @@ test "a plan for a first run shows repeats and where the budget runs out, and ma
       stderr: no_ledger + plan_summary("3 of 5", 60, 95),
     }
 
-    expect plan_at("real", 95) == CommandResult {
+    expect Command { ..plan_at_real, budget: 95 }.run() == CommandResult {
       stdout: plan_text([
         `1,"sum income where region = ""north""",30,new,yes,30,65,`,
         "2,count,10,new,yes,40,55,",
@@ -785,11 +768,13 @@ test "a plan shows what's answered, held and dropped, and saves no address and f
       "4,count,7,new,yes,42,0,1",
       "1,sum x,30,dropped,no,,,",
     ])
-    expect plan_at("new", 72, "--limit 2 --window 60s --moved --forget-wait")
+    at_new = Command { ..plan_at_real, server: :url("{offline_url}/new"), budget: 72 }
+    expect Command { ..at_new, moved: true, forget_wait: true }.run()
       == CommandResult { stdout, stderr: plan_summary("3 of 3", 60, 72) }
-    expect plan_at("real", 72) == CommandResult { stdout, stderr: plan_summary("3 of 3", 150, 72) }
+    expect Command { ..plan_at_real, budget: 72 }.run()
+      == CommandResult { stdout, stderr: plan_summary("3 of 3", 150, 72) }
 
-    refused = plan_at("new", 72)
+    refused = at_new.run()
     expect refused.exit_code == 2 and refused.stdout == "" and refused.stderr.contains("--moved")
     expect disk_changes() == changes
   })
@@ -797,7 +782,7 @@ test "a plan shows what's answered, held and dropped, and saves no address and f
 
 test "a plan counts a dropped query against the budget" {
   with_used_ledger(() => {
-    expect plan_at("real", 65) == CommandResult {
+    expect Command { ..plan_at_real, budget: 65 }.run() == CommandResult {
       exit_code: 1,
       stdout: plan_text([
         "1,count,5,answered,no,5,30,",
@@ -809,7 +794,7 @@ test "a plan counts a dropped query against the budget" {
       stderr: plan_summary("2 of 3", 90, 72),
     }
 
-    expect plan_at("real", 54) == CommandResult {
+    expect Command { ..plan_at_real, budget: 54 }.run() == CommandResult {
       exit_code: 1,
       stdout: plan_text([
         "1,count,5,answered,no,5,19,",
@@ -826,22 +811,23 @@ test "a plan counts a dropped query against the budget" {
 test "a plan's figures are exact, however large" {
   most = Int.max_value()
   with_queries("{most} a\n0 b\n{most} c\n", () => {
-    expect plan_at("real", most, "--limit 1 --window 8784h") == CommandResult {
-      exit_code: 1,
-      stdout: plan_text([
-        "1,a,{most},new,yes,{most},0,",
-        "2,b,0,new,yes,{most},0,",
-        "3,c,{most},new,no,18446744073709551614,-{most},",
-      ]),
-      stderr: no_ledger + plan_summary("2 of 3", 31_622_400, i128(most) * 2),
-    }
+    expect Command { ..plan_at_real, budget: most, limit: 1, window: 8784h }.run()
+      == CommandResult {
+        exit_code: 1,
+        stdout: plan_text([
+          "1,a,{most},new,yes,{most},0,",
+          "2,b,0,new,yes,{most},0,",
+          "3,c,{most},new,no,18446744073709551614,-{most},",
+        ]),
+        stderr: no_ledger + plan_summary("2 of 3", 31_622_400, i128(most) * 2),
+      }
   })
 }
 
 test "a plan with nothing left to send exits 0, even if the budget is overspent" {
   with_queries("30 count\n", () => {
-    expect run_command(arguments()).exit_code == 0
-    expect run_command(arguments(budget: 20, more: "--plan")) == CommandResult {
+    expect usual.run().exit_code == 0
+    expect Command { budget: 20, plan: true }.run() == CommandResult {
       stdout: plan_text(["1,count,30,answered,no,30,-10,"]),
       stderr: plan_summary("0 of 0", 0, 30),
     }
@@ -850,16 +836,21 @@ test "a plan with nothing left to send exits 0, even if the budget is overspent"
 
 test "a plan that can't print exits 5" {
   with_queries(three_queries, () => {
-    process = start_command(arguments(more: "--plan"))
+    process = Command { plan: true }.start()
     process.close_output()
     expect process.wait_for_exit(1s) == 5 and process.stderr().contains("can't print the plan")
     expect process.stderr().ends_with(plan_summary("3 of 3", 60, 100))
   })
 }
 
+fn expect_same_refusal(command: Command) {
+  planned = Command { ..command, plan: true }.run()
+  expect planned.exit_code == 2 and planned.stdout == "" and planned == command.run()
+}
+
 test "a plan refuses what a run refuses, in the same words" {
   with_queries("30 count\n", () => {
-    expect run_command(arguments()).exit_code == 0
+    expect usual.run().exit_code == 0
     write_file("bad_line", "7\n")
     write_file("edited", "5 sum age\n")
     write_file("damaged/ledger.jsonl", "oops\noops\n")
@@ -875,32 +866,28 @@ test "a plan refuses what a run refuses, in the same words" {
     })
 
     // With a bad ledger as well, the first mistake has to be the same one.
-    for command in [arguments(), arguments().replace("book", "damaged")] {
-      for (good, bad) in [
-        ("--limit 2", "--limit 0"),
-        ("http://", "ftp://"),
-        (peer_address("noise"), peer_address("trial")),
-        ("queries", "missing"),
-        ("queries", "bad_line"),
-        ("queries", "edited"),
-        ("book", "damaged"),
-        ("book", "edited"),
-        ("book", "edited/book"),
-        ("book", "nested"),
-        ("book", "piped"),
-        ("book", "broken"),
+    for ledger in ["book", "damaged"] {
+      for command in [
+        Command { ledger, limit: 0 },
+        Command { ledger, server: :url("ftp://127.0.0.1:9") },
+        Command { ledger, server: :peer("trial") },
+        Command { ledger, file: "missing" },
+        Command { ledger, file: "bad_line" },
+        Command { ledger, file: "edited" },
       ] {
-        planned = run_command(command.replace(good, bad) + "--plan")
-        expect planned.exit_code == 2 and planned.stdout == ""
-        expect planned == run_command(command.replace(good, bad))
+        expect_same_refusal(command)
       }
+    }
+
+    for ledger in ["damaged", "edited", "edited/book", "nested", "piped", "broken"] {
+      expect_same_refusal(Command { ledger })
     }
   })
 }
 
 test "a read-only ledger will do for a plan, and its torn last line stays" {
   with_used_ledger(() => {
-    whole = plan_at("real", 72)
+    whole = Command { ..plan_at_real, budget: 72 }.run()
     torn = used_ledger.join("\n") + "\n" + `{"sent":{"posi`
     write_file("book/ledger.jsonl", torn)
     main_host().run_function(() => {
@@ -912,8 +899,9 @@ test "a read-only ledger will do for a plan, and its torn last line stays" {
       }
     })
 
-    expect plan_at("real", 72) == whole and read_file("book/ledger.jsonl") == torn
-    expect run_at("http://127.0.0.1:9/real").stderr.contains("access is denied")
+    expect Command { ..plan_at_real, budget: 72 }.run() == whole
+      and read_file("book/ledger.jsonl") == torn
+    expect Command { ..plan_at_real, plan: false }.run().stderr.contains("access is denied")
   })
 }
 
@@ -925,10 +913,10 @@ fn cells_of(output: Str) -> List<List<Text>> {
 test "a plan shows how far a run has got, and doesn't wait for it" {
   with_queries(three_queries, () => {
     set_peer("noise", :slow(5s))
-    running = start_command(arguments())
+    running = usual.start()
     wait(7s)
 
-    planning = start_command(arguments(more: "--plan"))
+    planning = Command { plan: true }.start()
     expect planning.wait_for_exit(100ms) == 0
     expect cells_of(planning.stdout()).map(row => row[3]) == ["answered", "held", "new"]
     expect running.wait_for_exit(2m) == 0 and running.stdout() == all_rows
@@ -937,8 +925,8 @@ test "a plan shows how far a run has got, and doesn't wait for it" {
 
 test "plans that start at the same time as a run don't get in its way" {
   with_queries(three_queries, () => {
-    commands = [arguments(more: "--plan"), arguments(), arguments(more: "--plan")]
-    runs = simulate(only: [], () => tasks.map(commands, command => run_command(command)))
+    commands = [Command { plan: true }, usual, Command { plan: true }]
+    runs = simulate(only: [], () => tasks.map(commands, command => command.run()))
     expect runs.all(run => run.exit_code == 0) and runs[1].stdout == all_rows
     expect Peers.arrivals.size == 3
   })
@@ -961,21 +949,22 @@ test "after any earlier runs, a run does what its plan says, when it says" (
     // The server has to answer every request, so the query that it refuses is corrected.
     write_file("queries", file.text.replace("nothing", "pay") + "0 count\n5 sum pay\n")
     set_peer("noise", :ok, optional: true)
-    moved = if next.moved { "--moved" } else { "" }
-    forget_wait = if next.forget_wait { "--forget-wait" } else { "" }
-    command = at_peer(next.peer.name, "{moved} {forget_wait}")
-      .replace("--budget 100 --limit 2", "--budget {next.budget} --limit {next.limit}")
-
-    expect_run_to_keep_to_plan(command, next.budget)
+    expect_run_to_keep_to_plan(Command {
+      server: :peer(next.peer.name),
+      budget: next.budget,
+      limit: next.limit,
+      moved: next.moved,
+      forget_wait: next.forget_wait,
+    })
   })
 }
 
-fn expect_run_to_keep_to_plan(command: Str, budget: Int) {
+fn expect_run_to_keep_to_plan(command: Command) {
   (changes, earlier, started) = (disk_changes(), Peers.keys.size, Clock.monotonic())
-  planned = run_command("{command} --plan")
+  planned = Command { ..command, plan: true }.run()
   expect disk_changes() == changes and Peers.keys.size == earlier
 
-  real = run_command(command)
+  real = command.run()
   expect real.exit_code == planned.exit_code
   if real.exit_code == 2 {
     expect real == planned
@@ -992,7 +981,7 @@ fn expect_run_to_keep_to_plan(command: Str, budget: Int) {
   lines = (read_file("queries") else panic("there's no file")).lines().map(line => Text(line))
   var answered = List<List<Text>>()
   for index, row in rows.first_items(lines.size) {
-    will_reuse = command.contains("--reuse") and lines[..index].has(lines[index])
+    will_reuse = command.reuse and lines[..index].has(lines[index])
     if row[3] != "answered" and row[4] != "yes" and not will_reuse { break }
     answered.push(row)
   }
@@ -1001,7 +990,7 @@ fn expect_run_to_keep_to_plan(command: Str, budget: Int) {
     == answered.map(row => row[..3] + [row[5]])
   if sent.last() is some(last) {
     accounts = saved_ledger()
-    expect number(last[6]) == budget - accounts.spent - accounts.held_total()
+    expect number(last[6]) == command.budget - accounts.spent - accounts.held_total()
   }
 
   seconds = planned.stderr.cut_text(", in ").1?.cut('s').0 else panic("a plan has no time")
@@ -1026,17 +1015,10 @@ fn write_ledger_with_count(later: Str) {
   write_file("book/ledger.jsonl", `{"server":"http://127.0.0.1:9"}` + "\n{first}{later}")
 }
 
-// Nothing listens at this address.
-fn run_offline(budget: Int, more: Str = "") -> CommandResult {
-  run_command(
-    "queries --server http://127.0.0.1:9 --ledger book --budget {budget} --limit 1 --window 60s --tries 1 {more}"
-  )
-}
-
 test "answers are reused during a wait and with no budget left, and later runs keep them" {
   with_queries("5 count\n20 sum x\n# second table\n5 count\n20 sum x\n", () => {
     write_ledger_with_count(request_lines(2, "sum x", 20, `{"answered":"900"}`, mistaken_wait_ms))
-    expect run_offline(25, "--reuse --plan") == CommandResult {
+    expect Command { ..offline, budget: 25, reuse: true, plan: true }.run() == CommandResult {
       stdout: plan_text([
         "1,count,5,answered,no,5,20,",
         "2,sum x,20,answered,no,25,0,",
@@ -1047,20 +1029,21 @@ test "answers are reused during a wait and with no budget left, and later runs k
     }
 
     bought = report.header + "1,count,5,41.5,5\n2,sum x,20,900,25\n"
-    plain = run_offline(25)
+    plain = Command { ..offline, budget: 25 }.run()
     expect plain.exit_code == 1 and plain.stdout == bought
     expect plain.stderr.contains("stopped before query 3")
 
     stdout = bought + "3,count,0,41.5,25\n4,sum x,0,900,25\n"
     summary = "paced: answered 4 of 4, and spent 25 of 25 micro-units\n"
-    expect run_offline(25, "--reuse") == CommandResult {
+    expect Command { ..offline, budget: 25, reuse: true }.run() == CommandResult {
       stdout,
       stderr: "paced: query 3 reuses the answer to query 1\n"
         + "paced: query 4 reuses the answer to query 2\n{summary}",
     }
 
-    expect run_offline(25, each("", "--reuse")) == CommandResult { stdout, stderr: summary }
-    expect run_offline(30, "--plan") == CommandResult {
+    expect Command { ..offline, budget: 25, reuse: each(false, true) }.run()
+      == CommandResult { stdout, stderr: summary }
+    expect Command { ..offline, budget: 30, plan: true }.run() == CommandResult {
       stdout: plan_text([
         "1,count,5,answered,no,5,25,",
         "2,sum x,20,answered,no,25,5,",
@@ -1071,7 +1054,7 @@ test "answers are reused during a wait and with no budget left, and later runs k
     }
 
     write_file("queries", "5 count\n20 sum x\n0 count\n20 sum x\n")
-    expect run_offline(25, "--reuse") == CommandResult {
+    expect Command { ..offline, budget: 25, reuse: true }.run() == CommandResult {
       exit_code: 2,
       stderr: "paced: query 3 was answered as count at a cost of 5, and has to stay that way\n",
     }
@@ -1081,7 +1064,7 @@ test "answers are reused during a wait and with no budget left, and later runs k
 test "the earliest answer is reused even if the budget is overspent, up to where the run stops" {
   with_queries("5 count\n5 count\n5 count\n7 count\n5 count\n", () => {
     write_ledger_with_count(request_lines(2, "count", 5, `{"answered":"38"}`))
-    expect run_offline(8, "--reuse") == CommandResult {
+    expect Command { ..offline, budget: 8, reuse: true }.run() == CommandResult {
       exit_code: 1,
       stdout: report.header + "1,count,5,41.5,5\n2,count,5,38,10\n3,count,0,41.5,10\n",
       stderr: "paced: query 3 reuses the answer to query 1\n"
@@ -1093,7 +1076,7 @@ test "the earliest answer is reused even if the budget is overspent, up to where
 
 test "a plan counts on answers that the same run would get, or would with budget enough" {
   with_queries("5 count\n5 count\n10 sum x\n5 count\n6 count\n10 sum x\n6 count\n", () => {
-    expect run_offline(15, "--reuse --plan") == CommandResult {
+    expect Command { ..offline, budget: 15, reuse: true, plan: true }.run() == CommandResult {
       exit_code: 1,
       stdout: plan_text([
         "1,count,5,new,yes,5,10,",
@@ -1113,12 +1096,10 @@ const rows_with_reuse = report.header + "1,count,30,5.5,30\n2,count,0,5.5,30\n3,
 
 test "a reused answer doesn't count toward the limit, in its own run or the next" {
   with_queries("30 count\n30 count\n", () => {
-    if each(false, true) {
-      expect run_command(arguments(more: "--reuse")).exit_code == 0
-    }
+    if each(false, true) { expect Command { reuse: true }.run().exit_code == 0 }
 
     write_file("queries", three_queries)
-    process = start_command(arguments(more: "--reuse"))
+    process = Command { reuse: true }.start()
     expect process.wait_for_exit(1s) == 0 and Peers.arrivals.size == 2 and Peers.total() == 70
     expect process.stdout() == rows_with_reuse
   })
@@ -1128,7 +1109,7 @@ test "a repeat that may have been charged reuses the answer, and its cost stays 
   with_queries("5 count\n5 count\n1 sum x\n", () => {
     request = request_lines(2, "count", 5, `"maybe_charged"`)
     write_ledger_with_count(each(request, "{request.lines()[0]}\n"))  // A kill cut the second off.
-    expect run_offline(10, "--reuse --plan") == CommandResult {
+    expect Command { ..offline, budget: 10, reuse: true, plan: true }.run() == CommandResult {
       exit_code: 1,
       stdout: plan_text([
         "1,count,5,answered,no,5,0,",
@@ -1139,8 +1120,8 @@ test "a repeat that may have been charged reuses the answer, and its cost stays 
       stderr: plan_summary("0 of 2", 0, 11),
     }
 
-    for more in ["--reuse", ""] {
-      run = run_offline(10, more)
+    for reuse in [true, false] {
+      run = Command { ..offline, budget: 10, reuse }.run()
       expect run.exit_code == 1
       expect run.stdout == report.header + "1,count,5,41.5,5\n2,count,0,41.5,5\n"
       expect run.stderr.contains("spent 5 of 10 micro-units, with 5 more held")
@@ -1152,15 +1133,15 @@ test "another server's answer isn't reused" {
   with_queries("5 count\n5 count\n", () => {
     write_ledger_with_count("")
     saved = read_file("book/ledger.jsonl")
-    run = run_command(arguments(more: "--reuse"))
+    run = Command { reuse: true }.run()
     expect run.exit_code == 2 and run.stdout == "" and read_file("book/ledger.jsonl") == saved
   })
 }
 
 test "two runs at once reuse an answer once" {
   with_queries(three_queries, () => {
-    command = arguments(more: "--reuse")
-    runs = simulate(only: [], () => tasks.map_index(2, _ => run_command(command)))
+    command = Command { reuse: true }
+    runs = simulate(only: [], () => tasks.map_index(2, _ => command.run()))
     expect runs.any(run => run.exit_code == 0 and run.stdout == rows_with_reuse)
     expect runs.sum(run => run.stderr.count("reuses")) == 1 and Peers.arrivals.size == 2
   })
@@ -1170,15 +1151,15 @@ test "whatever fails, a repeat reuses its answer and is never sent" {
   set_time_limit(120s)
   with_queries(three_queries, () => {
     set_peer_deadline("noise", 10s)
-    first = simulate(() => run_command(arguments(more: "--reuse")))
+    first = simulate(() => Command { reuse: true }.run())
     remove_any_line_of_zeros()
 
     // What was printed was saved, so it's there for a run that neither reuses nor sends.
-    expect run_command(arguments(budget: 0)).stdout.contains("2,count,0,")
+    expect Command { budget: 0 }.run().stdout.contains("2,count,0,")
       or not first.stdout.contains("2,count,0,")
     remove_any_line_of_zeros()  // The simulation may cut the power after that run too.
 
-    last = run_command(arguments(more: "--reuse"))
+    last = Command { reuse: true }.run()
     expect last.exit_code == 0 and last.stdout == rows_with_reuse
     expect Peers.total() == 70 and not Peers.keys.any(key => key.starts_with("2-"))
   })
@@ -1211,8 +1192,7 @@ test "as a file grows, a reused answer is the server's earliest, and no charge i
       write_file("queries", file)
       set_peer("noise", response_for(sitting.trouble), optional: true)
       earlier = Peers.keys.size
-      more = if sitting.reuse { "--reuse" } else { "" }
-      output = run_until(sitting.finish, arguments(more: "--tries 1 {more}"))
+      output = run_until(sitting.finish, Command { tries: 1, reuse: sitting.reuse })
       wait(10s)  // Whatever is still on its way arrives.
 
       expect output.starts_with(printed) or printed.starts_with(output)  // No answer changes.
@@ -1227,7 +1207,7 @@ test "as a file grows, a reused answer is the server's earliest, and no charge i
     file += file
     write_file("queries", file)
     set_peer("noise", :ok, optional: true)
-    expect_run_to_keep_to_plan(arguments(budget, if reuse { "--reuse" } else { "" }), budget)
+    expect_run_to_keep_to_plan(Command { budget, reuse })
 
     (accounts, queue, lines) = (saved_ledger(), queries.parse(file), file.lines())
     expect (report.header + report.rows(accounts, 0)).starts_with(printed)
@@ -1259,7 +1239,7 @@ fn remove_any_line_of_zeros() {
   contents = read_file(ledger_path) else return
   (before_zeros, some(rest)) = contents.cut('\u{0}') else return
   expect not rest.trim_suffix("\n").has('\n')
-  expect run_command(arguments()) == damaged_at(before_zeros.count("\n") + 1)
+  expect usual.run() == damaged_at(before_zeros.count("\n") + 1)
   expect read_file(ledger_path) == contents
 
   line_start = if before_zeros.find_last('\n') is some(at) { at + 1 } else { 0 }
@@ -1274,7 +1254,7 @@ test "a ledger that has turned to zeros, or whose LFs are CRs, is refused and le
       ((offline_server_line + spending).replace("\n", "\r"), 1),
     )
     write_file(ledger_path, contents)
-    expect run_offline(100, each("", "--plan")) == damaged_at(line_number)
+    expect Command { ..offline, plan: each(false, true) }.run() == damaged_at(line_number)
     expect read_file(ledger_path) == contents
   })
 }
@@ -1287,26 +1267,26 @@ test "a run says when it drops an unfinished entry, even if it's then refused" {
     summary = "paced: answered 1 of 1, and spent 60 of 100 micro-units\n"
 
     write_file(ledger_path, torn)
-    expect run_offline(100) == CommandResult { stdout, stderr: dropped_entry + summary }
+    expect offline.run() == CommandResult { stdout, stderr: dropped_entry + summary }
     expect read_file(ledger_path) == whole
-    expect run_offline(100) == CommandResult { stdout, stderr: summary }
+    expect offline.run() == CommandResult { stdout, stderr: summary }
 
     write_file(ledger_path, torn)
-    refused = run_command(arguments())
+    refused = usual.run()
     expect refused.exit_code == 2 and refused.stderr.starts_with(dropped_entry)
   })
 }
 
 test "once its damaged lines are removed, the same file rebuilds the ledger at no more cost" {
   with_queries(three_queries, () => {
-    expect run_command(arguments()).stdout == all_rows
+    expect usual.run().stdout == all_rows
     saved = read_file(ledger_path) else panic("there's no ledger")
     kept = saved.lines()[..each(1, 2, 3)].join("\n") + "\n"
     write_file(ledger_path, kept + "\u{0}".repeat(saved.size - kept.size))
     remove_any_line_of_zeros()
 
     wait(60s)
-    expect run_command(arguments()).stdout == all_rows
+    expect usual.run().stdout == all_rows
     expect Peers.total() == 100 and Peers.kept_to_limit()
   })
 }
@@ -1315,30 +1295,29 @@ test "once its damaged lines are removed, the same file rebuilds the ledger at n
 
 test "refused connections don't use up the limit, of a later run or of a plan" {
   with_queries("5 count\n", () => {
-    options = "--ledger book --budget 100 --limit 5 --window 24h"
-    expect run_command("queries --server http://127.0.0.1:9 {options}").exit_code == 4
+    corrected = Command { limit: 5, window: 24h }
+    expect Command { ..corrected, server: :url(offline_url) }.run().exit_code == 4
 
-    corrected = "queries --server {peer_address("noise")} {options}"
-    expect run_command("{corrected} --plan").stderr == plan_summary("1 of 1", 0, 5)
-    expect start_command(corrected).wait_for_exit(1s) == 0
+    expect Command { ..corrected, plan: true }.run().stderr == plan_summary("1 of 1", 0, 5)
+    expect corrected.start().wait_for_exit(1s) == 0
   })
 }
 
 test "a refused connection uses up a try and its pause, and an older ledger's tries still count" {
   with_queries("5 a\n6 b\n", () => {
     write_file(ledger_path, offline_server_line + request_lines(1, "a", 5, `"had_no_effect"`))
-    command = "queries --server http://127.0.0.1:9 --ledger book --limit 2 --window 24h --tries 3"
-    process = start_command("{command} --budget 100")
+    command = Command { ..offline, limit: 2, window: 24h, tries: 3 }
+    process = command.start()
     expect process.wait_for_exit(3s) is none and process.wait_for_exit(400ms) == 4
     expect process.stdout() == report.header and process.stderr().contains("answered 0 of 2")
 
-    expect run_command("{command} --budget 10 --plan") == CommandResult {
+    expect Command { ..command, budget: 10, plan: true }.run() == CommandResult {
       exit_code: 1,
       stdout: plan_text(["1,a,5,new,yes,5,5,", "2,b,6,new,no,11,-1,"]),
       stderr: plan_summary("1 of 2", 0, 11),
     }
 
-    expect run_command("{command} --budget 11 --plan") == CommandResult {
+    expect Command { ..command, budget: 11, plan: true }.run() == CommandResult {
       stdout: plan_text(["1,a,5,new,yes,5,6,", "2,b,6,new,yes,11,0,"]),
       stderr: plan_summary("2 of 2", 86_397, 11),
     }
@@ -1348,7 +1327,7 @@ test "a refused connection uses up a try and its pause, and an older ledger's tr
 test "a run sends at its next try once an outage is over" {
   with_queries("5 count\n", () => {
     set_peer("noise", :down)
-    process = start_command(one_at_a_time())
+    process = Command { limit: 1 }.start()
     wait(5s)
 
     set_peer("noise", :ok)
@@ -1373,14 +1352,14 @@ test "through any outages, each try goes just when the requests that arrived all
         set_peer("noise", :down)
         pauses = 1s * (2.pow(outage.tries - 1) - 1)
         last_try = max(Clock.monotonic(), Peers.next_turn()) + pauses
-        expect run_command(arguments(more: "--tries {outage.tries}")).exit_code == 4
+        expect Command { tries: outage.tries }.run().exit_code == 4
         expect is_about(Clock.monotonic(), last_try)
       }
 
       set_peer("noise", :ok)
       due = max(Clock.monotonic(), Peers.next_turn())
       Peers.wait = 10s * outage.next_wait
-      expect_run_to_keep_to_plan(arguments(budget: index + 1), index + 1)
+      expect_run_to_keep_to_plan(Command { budget: index + 1 })
       expect Peers.arrivals.size == index + 1 and is_about(Peers.arrivals[index], due)
       wait(10s * outage.rest)
     }
@@ -1394,9 +1373,8 @@ fn new_ledger_in(folder: Str) -> Text { "paced: starting a new ledger in {folder
 test "a run with a mistyped ledger says that it's starting a new one, and goes on" {
   with_queries("70 b\n", () => {
     write_file(ledger_path, offline_server_line + request_lines(1, "a", 60, `"maybe_charged"`))
-    command =
-      "queries --server http://127.0.0.1:9 --ledger Book --budget 69 --limit 10 --window 60s"
-    expect run_command(command) == CommandResult {
+    command = Command { ..offline, ledger: "Book", budget: 69, limit: 10 }
+    expect command.run() == CommandResult {
       exit_code: 1,
       stdout: report.header,
       stderr: new_ledger_in("Book")
@@ -1420,13 +1398,13 @@ test "just a run whose ledger has no entries says so, before it sends, with the 
     )
     write_file(file.replace("./Book/", "Book"), contents)
     set_peer("noise", :slow(5s))
-    command = at_peer("noise", "--moved").replace("book", "'{folder}'")
-    process = start_command(command)
+    command = Command { ledger: folder, moved: true }
+    process = command.start()
     expect process.wait_for_exit(1s) is none and Peers.arrivals.is_empty()
     expect process.stderr().count(new_ledger_in(folder)) == if is_new { 1 } else { 0 }
 
     expect process.wait_for_exit(1m) == 0
-    expect not run_command(command).stderr.contains("new ledger")
+    expect not command.run().stderr.contains("new ledger")
   })
 }
 
@@ -1436,7 +1414,7 @@ test "a file with CRs alone is refused, even if it begins with a comment" {
   (file, line_number) =
     each(("5 a\r6 b", 1), ("# a\r5 a\r", 1), ("5 a\r\n# second table\r6 b\r7 c\r", 2))
   with_queries(file, () => {
-    expect run_command(arguments(more: each("", "--plan"))) == CommandResult {
+    expect Command { plan: each(false, true) }.run() == CommandResult {
       exit_code: 2,
       stderr: "paced: line {line_number}: the line has a carriage return (CR) in the middle, and lines have to end in LF or CR LF\n",
     }
@@ -1449,10 +1427,10 @@ test "a ledger that has had a query with a CR answered can be mended as README.m
   with_queries("5 a\r6 b\n", () => {
     saved = offline_server_line + request_lines(1, `a\r6 b`, 5, `{"answered":"41.5"}`)
     write_file(ledger_path, saved)
-    expect run_offline(100).exit_code == 2
+    expect offline.run().exit_code == 2
 
     write_file("queries", "5 a 6 b\n")
     write_file(ledger_path, saved.replace(`\r`, " "))
-    expect run_offline(100).stdout == report.header + "1,a 6 b,5,41.5,5\n"
+    expect offline.run().stdout == report.header + "1,a 6 b,5,41.5,5\n"
   })
 }
