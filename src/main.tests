@@ -6,6 +6,10 @@ import server/scenarios {
   FakeResponse, PeerRequest, Peers, peer_address, read_file, set_peer, write_file,
 }
 import ./runs/command { Command, offline, offline_url, usual }
+import ./runs/ledger_file {
+  damaged_at, ledger_path, offline_server_line, remove_any_line_of_zeros, request_lines,
+  saved_ledger,
+}
 
 with scenarios
 
@@ -152,7 +156,7 @@ test "nothing is sent if the file, the ledger or an option is wrong" {
     }
 
     expect read_file("queries") == three_queries
-    write_file("book/ledger.jsonl", "oops\noops\n")
+    write_file(ledger_path, "oops\noops\n")
     expect usual.run()
       == CommandResult { exit_code: 2, stderr: "paced: the ledger is damaged at line 1\n" }
     expect Peers.arrivals.is_empty()
@@ -338,13 +342,6 @@ test "with nothing answered or held any address is accepted, and the requests st
   })
 }
 
-// A ledger with one request, from before ledgers had addresses.
-fn write_older_ledger(cost: Int, outcome: Str, wait_ms: Int = 0) {
-  sent = "\"position\":1,\"text\":\"count\",\"cost\":{cost},\"timeout_ms\":500"
-  ended = "\"outcome\":{outcome},\"at\":\"{Clock.now()}\",\"grace_ms\":0,\"wait_ms\":{wait_ms}"
-  write_file("book/ledger.jsonl", "\{\"sent\":\{{sent}}}\n\{\"ended\":\{{ended}}}\n")
-}
-
 const at_trial = Command { server: :url("http://localhost:9/trial"), limit: 10, tries: 1 }
 const at_real = Command { ..at_trial, server: :url("http://localhost:9/real") }
 
@@ -355,10 +352,10 @@ const older_answer = CommandResult {
 
 test "an older ledger accepts any address once, and no key is saved or shown" {
   with_queries("5 count\n", () => {
-    write_older_ledger(5, `{"answered":"41.5"}`)
+    write_file(ledger_path, request_lines(1, "count", 5, `{"answered":"41.5"}`))
     expect Command { ..at_trial, server: :url("http://localhost:9/trial?key=abc") }.run()
       == older_answer
-    saved = read_file("book/ledger.jsonl") else panic("there's no ledger")
+    saved = read_file(ledger_path) else panic("there's no ledger")
     expect not saved.contains("abc")
 
     elsewhere = Command { ..at_real, server: :url("http://localhost:9/real?key=abc") }
@@ -369,21 +366,21 @@ test "an older ledger accepts any address once, and no key is saved or shown" {
 
     same = each("http://localhost:9/trial", "HTTP://LOCALHOST:9/trial/?key=abc")
     expect Command { ..at_trial, server: :url(same) }.run() == older_answer
-    expect read_file("book/ledger.jsonl") == saved
+    expect read_file(ledger_path) == saved
   })
 }
 
 test "after --moved the new address is needed, and saying it again does nothing" {
   with_queries("5 count\n", () => {
-    write_older_ledger(5, `{"answered":"41.5"}`)
+    write_file(ledger_path, request_lines(1, "count", 5, `{"answered":"41.5"}`))
     expect at_trial.run() == older_answer
     expect Command { ..at_real, moved: true }.run() == older_answer
-    saved = read_file("book/ledger.jsonl")
+    saved = read_file(ledger_path)
 
     back = at_trial.run()
     expect back.exit_code == 2 and back.stdout == "" and back.stderr.contains("/real")
     expect Command { ..at_real, moved: each(false, true) }.run() == older_answer
-    expect read_file("book/ledger.jsonl") == saved
+    expect read_file(ledger_path) == saved
   })
 }
 
@@ -403,7 +400,7 @@ test "answers, holds, keys and the count of requests move with the server" {
 
 test "a wait moves with the server" {
   with_queries("30 count\n", () => {
-    write_older_ledger(30, `"maybe_charged"`, wait_ms: 300_000)
+    write_file(ledger_path, request_lines(1, "count", 30, `"maybe_charged"`, wait_ms: 300_000))
     Command { server: :peer("trial") }.kill_after(100s)
 
     moved = Command { moved: true }.start()
@@ -415,11 +412,11 @@ test "a wait moves with the server" {
 test "a run that exits 2 moves nothing" {
   with_queries("30 count\n", () => {
     expect usual.run().exit_code == 0
-    saved = read_file("book/ledger.jsonl")
+    saved = read_file(ledger_path)
 
     write_file("queries", each("5 sum age\n", "oops\n"))
     expect Command { server: :peer("trial"), moved: true }.run().exit_code == 2
-    expect read_file("book/ledger.jsonl") == saved
+    expect read_file(ledger_path) == saved
   })
 }
 
@@ -433,7 +430,7 @@ fn ask_to_wait(response: scenarios.PeerResponse, seconds: Str) {
 
 test "a wait that's forgotten stays forgotten, and forgetting again does nothing" {
   with_queries("5 count\n", () => {
-    write_older_ledger(5, `"had_no_effect"`, mistaken_wait_ms)
+    write_file(ledger_path, request_lines(1, "count", 5, `"had_no_effect"`, mistaken_wait_ms))
     set_peer("noise", :down)
     for (path, forget_wait) in [("", true), ("/other", false), ("", true)] {
       url = peer_address("noise") + path
@@ -441,7 +438,7 @@ test "a wait that's forgotten stays forgotten, and forgetting again does nothing
       expect run.exit_code == 4 and run.stdout == report.header
     }
 
-    expect read_file("book/ledger.jsonl")?.count("forgot_waits") == 1
+    expect read_file(ledger_path)?.count("forgot_waits") == 1
   })
 }
 
@@ -460,11 +457,11 @@ test "forgetting a wait that has passed does nothing" {
   with_queries("30 count\n", () => {
     ask_to_wait(:ok, "300")
     expect usual.run().exit_code == 0
-    saved = read_file("book/ledger.jsonl")
+    saved = read_file(ledger_path)
 
     wait(300s)
     expect Command { forget_wait: true }.run().exit_code == 0
-    expect read_file("book/ledger.jsonl") == saved
+    expect read_file(ledger_path) == saved
   })
 }
 
@@ -494,7 +491,7 @@ test "a request whose wait is forgotten still gets its time to arrive" {
 
 test "a wait that's asked of the run that forgets is kept, in that run and the next" {
   with_queries("30 count\n", () => {
-    write_older_ledger(30, `"had_no_effect"`, mistaken_wait_ms)
+    write_file(ledger_path, request_lines(1, "count", 30, `"had_no_effect"`, mistaken_wait_ms))
     ask_to_wait(:status(429), "300")
     Command { forget_wait: true }.kill_after(100s)
 
@@ -507,7 +504,7 @@ test "a wait that's asked of the run that forgets is kept, in that run and the n
 
 test "a cost stays held when the server moves and its wait is forgotten" {
   with_queries("60 sum x\n", () => {
-    write_older_ledger(60, `"maybe_charged"`, mistaken_wait_ms)
+    write_file(ledger_path, request_lines(1, "count", 60, `"maybe_charged"`, mistaken_wait_ms))
     run = Command { ..offline, limit: 10, moved: true, forget_wait: true }.run()
     expect run.exit_code == 1 and run.stdout == report.header
     expect run.stderr.contains("40 remaining")
@@ -518,12 +515,12 @@ test "a run that exits 2 forgets nothing" {
   with_queries("30 count\n", () => {
     ask_to_wait(:ok, "300")
     expect usual.run().exit_code == 0
-    saved = read_file("book/ledger.jsonl")
+    saved = read_file(ledger_path)
 
     expect Command { server: :peer("trial"), forget_wait: true }.run().exit_code == 2
     write_file("queries", "5 sum age\n")
     expect Command { forget_wait: true }.run().exit_code == 2
-    expect read_file("book/ledger.jsonl") == saved
+    expect read_file(ledger_path) == saved
   })
 }
 
@@ -575,10 +572,6 @@ fn run_until(finish: Finish, command: Command) -> Text {
   process.stdout()
 }
 
-fn saved_ledger() -> Ledger {
-  main_host().run_function(() => journal.open("book").1.ledger catch e { panic("{e}") })
-}
-
 // The fake server itself checks the budget, and that no key changes its cost.
 test "the rules hold through edits, kills and power cuts" (attempts: Attempts) {
   set_time_limit(120s)
@@ -611,14 +604,14 @@ test "once a server has charged, no other gets a request or has its answers prin
   with_queries("", () => {
     for (peer, attempt) in visits {
       is_mistake = Peers.charged_at.any(name => name != peer.name)
-      saved = read_file("book/ledger.jsonl")
+      saved = read_file(ledger_path)
       arrivals = Peers.arrivals.size
 
       output = attempt.make(peer.name)
       wait(10s)  // Whatever is still on its way arrives.
       if is_mistake {
         expect output == "" and Peers.arrivals.size == arrivals
-        expect read_file("book/ledger.jsonl") == saved
+        expect read_file(ledger_path) == saved
       }
     }
 
@@ -753,7 +746,7 @@ const used_ledger = [
 fn with_used_ledger(scene: fn()) {
   with_queries("5 count\n20 sum y\n10 sum x\n7 count\n", () => {
     move_clock(Moment.from_seconds(1_800_000_000) - Clock.now())  // This is 15 January 2027.
-    write_file("book/ledger.jsonl", used_ledger.join("\n") + "\n")
+    write_file(ledger_path, used_ledger.join("\n") + "\n")
     scene()
   })
 }
@@ -889,18 +882,17 @@ test "a read-only ledger will do for a plan, and its torn last line stays" {
   with_used_ledger(() => {
     whole = Command { ..plan_at_real, budget: 72 }.run()
     torn = used_ledger.join("\n") + "\n" + `{"sent":{"posi`
-    write_file("book/ledger.jsonl", torn)
+    write_file(ledger_path, torn)
     main_host().run_function(() => {
       {
-        file_details.chmod("book/ledger.jsonl", 0o444)
+        file_details.chmod(ledger_path, 0o444)
         file_details.chmod("book", 0o555)
       } catch e {
         panic("{e}")
       }
     })
 
-    expect Command { ..plan_at_real, budget: 72 }.run() == whole
-      and read_file("book/ledger.jsonl") == torn
+    expect Command { ..plan_at_real, budget: 72 }.run() == whole and read_file(ledger_path) == torn
     expect Command { ..plan_at_real, plan: false }.run().stderr.contains("access is denied")
   })
 }
@@ -1002,17 +994,10 @@ fn number(digits: Str) -> Int { digits.to_int() else panic("{digits} isn't a num
 
 // ## Reusing answers
 
-// The ledger's lines for one request, which has ended.
-fn request_lines(position: Int, text: Str, cost: Int, outcome: Str, wait_ms: Int = 0) -> Text {
-  sent = "\"position\":{position},\"text\":\"{text}\",\"cost\":{cost},\"timeout_ms\":500"
-  ended = "\"outcome\":{outcome},\"at\":\"{Clock.now()}\",\"grace_ms\":0,\"wait_ms\":{wait_ms}"
-  "\{\"sent\":\{{sent}}}\n\{\"ended\":\{{ended}}}\n"
-}
-
 // The ledger has bought 41.5 for query 1, which is `5 count`, and then has the lines `later`.
 fn write_ledger_with_count(later: Str) {
   first = request_lines(1, "count", 5, `{"answered":"41.5"}`)
-  write_file("book/ledger.jsonl", `{"server":"http://127.0.0.1:9"}` + "\n{first}{later}")
+  write_file(ledger_path, offline_server_line + first + later)
 }
 
 test "answers are reused during a wait and with no budget left, and later runs keep them" {
@@ -1132,9 +1117,9 @@ test "a repeat that may have been charged reuses the answer, and its cost stays 
 test "another server's answer isn't reused" {
   with_queries("5 count\n5 count\n", () => {
     write_ledger_with_count("")
-    saved = read_file("book/ledger.jsonl")
+    saved = read_file(ledger_path)
     run = Command { reuse: true }.run()
-    expect run.exit_code == 2 and run.stdout == "" and read_file("book/ledger.jsonl") == saved
+    expect run.exit_code == 2 and run.stdout == "" and read_file(ledger_path) == saved
   })
 }
 
@@ -1225,26 +1210,7 @@ test "as a file grows, a reused answer is the server's earliest, and no charge i
 
 // ## A damaged ledger
 
-const ledger_path = "book/ledger.jsonl"
-const offline_server_line = `{"server":"http://127.0.0.1:9"}` + "\n"
 const dropped_entry = "paced: dropped an unfinished entry from the end of the ledger\n"
-
-fn damaged_at(line_number: Int) -> CommandResult {
-  CommandResult { exit_code: 2, stderr: "paced: the ledger is damaged at line {line_number}\n" }
-}
-
-// A power cut can leave zeros in the line that was being written. A run has to refuse that ledger,
-// and the analyst then removes the line, as README.md says.
-fn remove_any_line_of_zeros() {
-  contents = read_file(ledger_path) else return
-  (before_zeros, some(rest)) = contents.cut('\u{0}') else return
-  expect not rest.trim_suffix("\n").has('\n')
-  expect usual.run() == damaged_at(before_zeros.count("\n") + 1)
-  expect read_file(ledger_path) == contents
-
-  line_start = if before_zeros.find_last('\n') is some(at) { at + 1 } else { 0 }
-  write_file(ledger_path, contents[..line_start])
-}
 
 test "a ledger that has turned to zeros, or whose LFs are CRs, is refused and left as it is" {
   with_queries("70 b\n", () => {
