@@ -10,6 +10,10 @@ import ./runs/ledger_file {
   damaged_at, ledger_path, offline_server_line, remove_any_line_of_zeros, request_lines,
   saved_ledger,
 }
+import ./runs/output {
+  PlanRow, new_ledger_in, no_ledger, number, plan_summary, plan_text, planned_time, rows_of_plan,
+  spending_of_run,
+}
 
 with scenarios
 
@@ -692,15 +696,7 @@ test "the limit holds for any requests that arrive within their own timeouts" (r
 
 const plan_at_real = Command { server: :url("{offline_url}/real"), plan: true }
 
-fn plan_text(rows: [Str]) -> Text { report.plan_header + rows.join("\n") + "\n" }
-
-fn plan_summary(sends: Str, seconds: Int, budget: i128) -> Text {
-  "paced: would send {sends} unanswered queries, in {seconds}s at best, and the whole file needs a budget of {budget}\n"
-}
-
 fn disk_changes() -> Int { main_host().edit_disk(disk => disk.changes_tried) }
-
-const no_ledger = "paced: no ledger yet, so this plans a first run\n"
 
 test "a plan for a first run shows repeats and where the budget runs out, and makes no ledger" {
   north = `sum income where region = "north"`
@@ -897,11 +893,6 @@ test "a read-only ledger will do for a plan, and its torn last line stays" {
   })
 }
 
-// The cells of each row of a plan or of the answers.
-fn cells_of(output: Str) -> List<List<Text>> {
-  output.lines()[1..].map(line => line.split(',').map(cell => Text(cell)))
-}
-
 test "a plan shows how far a run has got, and doesn't wait for it" {
   with_queries(three_queries, () => {
     set_peer("noise", :slow(5s))
@@ -910,7 +901,8 @@ test "a plan shows how far a run has got, and doesn't wait for it" {
 
     planning = Command { plan: true }.start()
     expect planning.wait_for_exit(100ms) == 0
-    expect cells_of(planning.stdout()).map(row => row[3]) == ["answered", "held", "new"]
+    expect rows_of_plan(planning.stdout()).map(row => row.state) == ["answered", "held", "new"]
+    expect not planning.stdout().contains("dropped")
     expect running.wait_for_exit(2m) == 0 and running.stdout() == all_rows
   })
 }
@@ -952,10 +944,8 @@ test "after any earlier runs, a run does what its plan says, when it says" (
 }
 
 fn expect_run_to_keep_to_plan(command: Command) {
-  (changes, earlier, started) = (disk_changes(), Peers.keys.size, Clock.monotonic())
-  planned = Command { ..command, plan: true }.run()
-  expect disk_changes() == changes and Peers.keys.size == earlier
-
+  (earlier, started) = (Peers.keys.size, Clock.monotonic())
+  planned = plan_without_effect(command)
   real = command.run()
   expect real.exit_code == planned.exit_code
   if real.exit_code == 2 {
@@ -963,34 +953,40 @@ fn expect_run_to_keep_to_plan(command: Command) {
     return
   }
 
-  rows = cells_of(planned.stdout)
-  sent = rows.filter(row => row[4] == "yes")
-  expect Peers.keys[earlier..]
-    == sent.map(row => Query { position: number(row[0]), text: row[1], cost: 0 }.key())
+  rows = rows_of_plan(planned.stdout)
+  to_send = rows.filter(row => row.will_send)
+  expect Peers.keys[earlier..] == to_send.map(row => row.spending.query.key())
+  expect spending_of_run(real.stdout) == rows_to_answer(rows, command).map(row => row.spending)
+  if to_send.last() is some(last) { expect last.remaining == remaining_of(command.budget) }
 
-  // Each answer has its plan's position, query, cost and total. The run stops at the first query
-  // that isn't answered, to be sent or a repeat to be reused.
-  lines = (read_file("queries") else panic("there's no file")).lines().map(line => Text(line))
-  var answered = List<List<Text>>()
-  for index, row in rows.first_items(lines.size) {
-    will_reuse = command.reuse and lines[..index].has(lines[index])
-    if row[3] != "answered" and row[4] != "yes" and not will_reuse { break }
-    answered.push(row)
-  }
-
-  expect cells_of(real.stdout).map(row => row[..3] + [row[4]])
-    == answered.map(row => row[..3] + [row[5]])
-  if sent.last() is some(last) {
-    accounts = saved_ledger()
-    expect number(last[6]) == command.budget - accounts.spent - accounts.held_total()
-  }
-
-  seconds = planned.stderr.cut_text(", in ").1?.cut('s').0 else panic("a plan has no time")
-  took = if sent.is_empty() { 0s } else { Peers.arrivals[Peers.arrivals.size - 1] - started }
-  expect (took - 1s * number(seconds)).abs() < 1s
+  last_sent = Peers.arrivals[earlier..].last() else started
+  expect (last_sent - started - planned_time(planned.stderr)).abs() < 1s
 }
 
-fn number(digits: Str) -> Int { digits.to_int() else panic("{digits} isn't a number") }
+// Plans the command's run, and expects that to send nothing and leave the disk alone.
+fn plan_without_effect(command: Command) -> CommandResult {
+  (changes, requests) = (disk_changes(), Peers.keys.size)
+  planned = Command { ..command, plan: true }.run()
+  expect disk_changes() == changes and Peers.keys.size == requests
+  planned
+}
+
+// A run stops at the first query that isn't answered, to be sent, or a repeat to be reused.
+fn rows_to_answer(rows: [PlanRow], command: Command) -> [PlanRow] {
+  file = read_file(command.file) else panic("there's no file")
+  lines = file.lines()
+  for index, row in rows {
+    will_reuse = command.reuse and lines[..index].has(lines[index])
+    if row.state != "answered" and not row.will_send and not will_reuse { return rows[..index] }
+  }
+
+  rows
+}
+
+fn remaining_of(budget: Int) -> Int {
+  accounts = saved_ledger()
+  budget - accounts.spent - accounts.held_total()
+}
 
 // ## Reusing answers
 
@@ -1333,8 +1329,6 @@ test "through any outages, each try goes just when the requests that arrived all
 }
 
 // ## A new ledger
-
-fn new_ledger_in(folder: Str) -> Text { "paced: starting a new ledger in {folder}\n" }
 
 test "a run with a mistyped ledger says that it's starting a new one, and goes on" {
   with_queries("70 b\n", () => {
