@@ -2,80 +2,22 @@
 import file_details
 import tasks
 import server/scenarios {
-  Behavior, main_host, move_clock, set_peer_behavior, set_peer_deadline, wait, CommandResult,
-  FakeResponse, PeerRequest, Peers, peer_address, read_file, set_peer, write_file,
+  Behavior, CommandResult, Peers, main_host, move_clock, peer_address, read_file, set_peer,
+  set_peer_behavior, set_peer_deadline, wait, write_file,
+}
+import ./runs/attempts {
+  Attempt, Attempts, Budget, Finish, Peer, QueryFile, Tens, Trouble, response_for, run_until,
 }
 import ./runs/command { Command, offline, offline_url, usual }
 import ./runs/ledger_file {
   damaged_at, ledger_path, offline_server_line, remove_any_line_of_zeros, request_lines,
   saved_ledger,
 }
-import ./runs/output {
-  PlanRow, new_ledger_in, no_ledger, number, plan_summary, plan_text, planned_time, rows_of_plan,
-  spending_of_run,
-}
+import ./runs/output { new_ledger_in, no_ledger, number, plan_summary, plan_text, rows_of_plan }
+import ./runs/plan_check { disk_changes, expect_run_to_keep_to_plan }
+import ./runs/scene { NoisyServer, all_rows, first_two_rows, three_queries, with_queries }
 
-with scenarios
-
-// `charges` has the cost that each key was charged, and `charged_at` the peers that charged any.
-// Each answer asks for `wait`, and `paused_until` is when the last of those ends. With `varies`, an
-// answer ends in its query's position, so that no two are the same.
-shared type NoisyServer {
-  charges: Map<Text, Int> = Map(),
-  charged_at: Set<Text> = Set(),
-  arrivals: List<MonotonicTime> = [],
-  keys: List<Text> = [],  // one for each arrival
-  varies: Bool = false,
-  wait: Duration? = none,
-  paused_until: MonotonicTime = MonotonicTime.distant_past(),
-}
-
-NoisyServer is Peers {
-  fn respond(edit self, request: PeerRequest) -> FakeResponse {
-    expect request.route == ["POST", "queries"]
-    @arrivals.push(Clock.monotonic())  // A simulation may move the wall clock.
-    key = request.header("idempotency-key") else panic("a request has no key")
-    @keys.push(key)
-    query = request.text_at("query")
-    if query == "sum nothing" {
-      return FakeResponse {
-        status: 400,
-        body: `{"error":"no such column","already_charged":false}`,
-      }
-    }
-
-    was_charged = @charges.has(key)
-    expect not was_charged or @charges[key] == request.int_at("cost")
-    @charges[key] = request.int_at("cost")
-    @charged_at.add(request.peer)
-    expect @total() <= 100  // No test has a larger budget.
-
-    expect Clock.monotonic() >= @paused_until
-    noise = if @varies { key.cut('-').0 } else { "" }
-    body = "\{\"answer\":{query.size}.5{noise},\"already_charged\":{was_charged}}"
-    pause = @wait else return FakeResponse { body }
-    @paused_until = Clock.monotonic() + pause
-    FakeResponse { body, headers: [("retry-after", "{pause.seconds()}")] }
-  }
-}
-
-fn NoisyServer.kept_to_limit(self) -> Bool {
-  times = @arrivals.sorted()
-  every index in 2..times.size { times[index] - times[index - 2] >= 60s }
-}
-
-fn NoisyServer.total(self) -> Int { @charges.values().sum() }
-
-with Peers = NoisyServer {}
-
-const three_queries = "30 count\n# by age\n30 count\n40 sum age\n"
-const first_two_rows = report.header + "1,count,30,5.5,30\n2,count,30,5.5,60\n"
-const all_rows = first_two_rows + "3,sum age,40,7.5,100\n"
-
-fn with_queries(file: Str, scene: fn()) {
-  for name in ["noise", "trial"] { _ = peer_address(name) }
-  scenarios.run(main, autostart: false, files: [("queries", file)], scene)
-}
+with scenarios, Peers = NoisyServer {}
 
 test "each answer is printed beside its query, and a second run sends nothing" {
   with_queries(three_queries, () => {
@@ -530,52 +472,6 @@ test "a run that exits 2 forgets nothing" {
 
 // ## Many runs on one ledger
 
-table QueryFile | text: Str {
-  original      | "30 count\n30 count\n40 sum age\n"
-  repriced      | "10 count\n10 count\n40 sum age\n"
-  replaced      | "30 count\n45 sum pay\n40 sum age\n"
-  moved         | "45 sum pay\n30 count\n30 count\n"
-  refused       | "30 count\n30 sum nothing\n"
-}
-
-type Trouble = no_trouble | slow_reply | late_arrival | hang_up | busy | down
-type Finish = exits | killed(after_seconds: u8) | loses_power(after_seconds: u8)
-data Attempt { file: QueryFile, trouble: Trouble, finish: Finish }
-type Attempts = List<Attempt> where it.size <= 5
-
-table response_for(trouble: Trouble) -> scenarios.PeerResponse {
-  :no_trouble   => :ok
-  :slow_reply   => :slow(9s)
-  :late_arrival => :late(9s)
-  :hang_up      => :drop
-  :busy         => :status(429)
-  :down         => :down
-}
-
-// Returns what was printed.
-fn Attempt.make(self, peer: Str = "noise") -> Text {
-  write_file("queries", @file.text)
-  set_peer(peer, response_for(@trouble), optional: true)
-  run_until(@finish, Command { server: :peer(peer), tries: 2 })
-}
-
-fn run_until(finish: Finish, command: Command) -> Text {
-  process = command.start()
-  match finish {
-    :exits => _ = process.wait_for_exit(5m)  // A server that stays busy is waited for forever.
-    :killed(seconds) => wait(1s * (seconds % 12))
-    :loses_power(seconds) => {
-      wait(1s * (seconds % 12))
-      main_host().power_loss()
-    }
-  }
-
-  process.signal(:kill)
-  _ = process.wait_for_exit(1s)
-  if finish is :loses_power(_) { remove_any_line_of_zeros() }
-  process.stdout()
-}
-
 // The fake server itself checks the budget, and that no key changes its cost.
 test "the rules hold through edits, kills and power cuts" (attempts: Attempts) {
   set_time_limit(120s)
@@ -598,7 +494,6 @@ test "the rules hold through edits, kills and power cuts" (attempts: Attempts) {
   })
 }
 
-type Peer = noise | trial
 type Visits = List<(Peer, Attempt)> where it.size <= 5
 
 test "once a server has charged, no other gets a request or has its answers printed" (
@@ -623,15 +518,8 @@ test "once a server has charged, no other gets a request or has its answers prin
   })
 }
 
-type Tens = Int where 0 <= it <= 12
 data Choice { peer: Peer, moved: Bool, forget_wait: Bool, wait: Tens, length: Tens }
 type Choices = List<Choice> where it.size <= 6
-
-// When the server will next take a request.
-fn NoisyServer.next_turn(self) -> MonotonicTime {
-  if @arrivals.size < 2 { return @paused_until }
-  max(@paused_until, @arrivals[@arrivals.size - 2] + 60s)
-}
 
 // The fake server itself checks that nothing comes during a wait.
 test "each mix of addresses and options is refused, waits or sends as it should" (
@@ -695,8 +583,6 @@ test "the limit holds for any requests that arrive within their own timeouts" (r
 // ## Plans
 
 const plan_at_real = Command { server: :url("{offline_url}/real"), plan: true }
-
-fn disk_changes() -> Int { main_host().edit_disk(disk => disk.changes_tried) }
 
 test "a plan for a first run shows repeats and where the budget runs out, and makes no ledger" {
   north = `sum income where region = "north"`
@@ -916,7 +802,6 @@ test "plans that start at the same time as a run don't get in its way" {
   })
 }
 
-type Budget = Int where 0 <= it <= 100
 type Limit = Int where 1 <= it <= 3
 data NextRun { budget: Budget, limit: Limit, peer: Peer, moved: Bool, forget_wait: Bool }
 
@@ -941,51 +826,6 @@ test "after any earlier runs, a run does what its plan says, when it says" (
       forget_wait: next.forget_wait,
     })
   })
-}
-
-fn expect_run_to_keep_to_plan(command: Command) {
-  (earlier, started) = (Peers.keys.size, Clock.monotonic())
-  planned = plan_without_effect(command)
-  real = command.run()
-  expect real.exit_code == planned.exit_code
-  if real.exit_code == 2 {
-    expect real == planned
-    return
-  }
-
-  rows = rows_of_plan(planned.stdout)
-  to_send = rows.filter(row => row.will_send)
-  expect Peers.keys[earlier..] == to_send.map(row => row.spending.query.key())
-  expect spending_of_run(real.stdout) == rows_to_answer(rows, command).map(row => row.spending)
-  if to_send.last() is some(last) { expect last.remaining == remaining_of(command.budget) }
-
-  last_sent = Peers.arrivals[earlier..].last() else started
-  expect (last_sent - started - planned_time(planned.stderr)).abs() < 1s
-}
-
-// Plans the command's run, and expects that to send nothing and leave the disk alone.
-fn plan_without_effect(command: Command) -> CommandResult {
-  (changes, requests) = (disk_changes(), Peers.keys.size)
-  planned = Command { ..command, plan: true }.run()
-  expect disk_changes() == changes and Peers.keys.size == requests
-  planned
-}
-
-// A run stops at the first query that isn't answered, to be sent, or a repeat to be reused.
-fn rows_to_answer(rows: [PlanRow], command: Command) -> [PlanRow] {
-  file = read_file(command.file) else panic("there's no file")
-  lines = file.lines()
-  for index, row in rows {
-    will_reuse = command.reuse and lines[..index].has(lines[index])
-    if row.state != "answered" and not row.will_send and not will_reuse { return rows[..index] }
-  }
-
-  rows
-}
-
-fn remaining_of(budget: Int) -> Int {
-  accounts = saved_ledger()
-  budget - accounts.spent - accounts.held_total()
 }
 
 // ## Reusing answers
