@@ -1,20 +1,17 @@
 // These tests run the real main against a fake server, on a simulated machine.
-import file_details
 import tasks
 import server/scenarios {
-  Behavior, CommandResult, Peers, main_host, move_clock, peer_address, read_file, set_peer,
-  set_peer_behavior, set_peer_deadline, wait, write_file,
+  Behavior, CommandResult, Peers, move_clock, peer_address, read_file, set_peer, set_peer_behavior,
+  set_peer_deadline, wait, write_file,
 }
-import ./runs/attempts {
-  Attempt, Attempts, Budget, Finish, Peer, QueryFile, Tens, Trouble, response_for, run_until,
-}
+import ./runs/attempts { Attempt, Attempts, Finish, Peer, Tens, run_until }
 import ./runs/command { Command, offline, offline_url, usual }
 import ./runs/ledger_file {
-  damaged_at, ledger_path, offline_server_line, remove_any_line_of_zeros, request_lines,
-  saved_ledger,
+  damaged_at, ledger_path, mistaken_wait_ms, offline_server_line, remove_any_line_of_zeros,
+  request_lines, saved_ledger,
 }
-import ./runs/output { new_ledger_in, no_ledger, number, plan_summary, plan_text, rows_of_plan }
-import ./runs/plan_check { disk_changes, expect_run_to_keep_to_plan }
+import ./runs/output { new_ledger_in, plan_summary, plan_text }
+import ./runs/plan_check { expect_run_to_keep_to_plan }
 import ./runs/scene { NoisyServer, all_rows, first_two_rows, three_queries, with_queries }
 
 with scenarios, Peers = NoisyServer {}
@@ -368,8 +365,6 @@ test "a run that exits 2 moves nothing" {
 
 // ## Forgetting a wait
 
-const mistaken_wait_ms = 1_000_000_000_000
-
 fn ask_to_wait(response: scenarios.PeerResponse, seconds: Str) {
   set_peer_behavior("noise", Behavior { response, headers: [("retry-after", seconds)] })
 }
@@ -577,470 +572,6 @@ test "the limit holds for any requests that arrive within their own timeouts" (r
     wait(50s)  // Whatever is still on its way arrives.
     times = Peers.arrivals.sorted()
     for index in 1..times.size { expect times[index] - times[index - 1] >= 60s }
-  })
-}
-
-// ## Plans
-
-const plan_at_real = Command { server: :url("{offline_url}/real"), plan: true }
-
-test "a plan for a first run shows repeats and where the budget runs out, and makes no ledger" {
-  north = `sum income where region = "north"`
-  with_queries("# income\n30 {north}\n10 count\n\n30 {north}\n25 Count\n0 count\n", () => {
-    changes = disk_changes()
-    expect Command { ..plan_at_real, budget: 94 }.run() == CommandResult {
-      exit_code: 1,
-      stdout: plan_text([
-        `1,"sum income where region = ""north""",30,new,yes,30,64,`,
-        "2,count,10,new,yes,40,54,",
-        `3,"sum income where region = ""north""",30,new,yes,70,24,1`,
-        "4,Count,25,new,no,95,-1,",
-        "5,count,0,new,no,95,-1,2",
-      ]),
-      stderr: no_ledger + plan_summary("3 of 5", 60, 95),
-    }
-
-    expect Command { ..plan_at_real, budget: 95 }.run() == CommandResult {
-      stdout: plan_text([
-        `1,"sum income where region = ""north""",30,new,yes,30,65,`,
-        "2,count,10,new,yes,40,55,",
-        `3,"sum income where region = ""north""",30,new,yes,70,25,1`,
-        "4,Count,25,new,yes,95,0,",
-        "5,count,0,new,yes,95,0,2",
-      ]),
-      stderr: no_ledger + plan_summary("5 of 5", 120, 95),
-    }
-
-    expect disk_changes() == changes
-  })
-}
-
-const used_ledger = [
-  `{"server":"http://127.0.0.1:9/real"}`,
-  `{"sent":{"position":1,"text":"sum x","cost":30,"timeout_ms":500}}`,
-  `{"ended":{"outcome":"maybe_charged","at":"2027-01-01T10:00:00Z","grace_ms":0,"wait_ms":0}}`,
-  `{"sent":{"position":1,"text":"count","cost":5,"timeout_ms":500}}`,
-  `{"ended":{"outcome":{"answered":"41.5"},"at":"2027-01-01T10:00:00Z","grace_ms":0,"wait_ms":0}}`,
-  `{"sent":{"position":2,"text":"sum y","cost":20,"timeout_ms":500}}`,
-  `{"ended":{"outcome":"maybe_charged","at":"2099-01-01T10:00:00Z","grace_ms":0,"wait_ms":90000}}`,
-]
-
-fn with_used_ledger(scene: fn()) {
-  with_queries("5 count\n20 sum y\n10 sum x\n7 count\n", () => {
-    move_clock(Moment.from_seconds(1_800_000_000) - Clock.now())  // This is 15 January 2027.
-    write_file(ledger_path, used_ledger.join("\n") + "\n")
-    scene()
-  })
-}
-
-test "a plan shows what's answered, held and dropped, and saves no address and forgets no wait" {
-  with_used_ledger(() => {
-    changes = disk_changes()
-    stdout = plan_text([
-      "1,count,5,answered,no,5,37,",
-      "2,sum y,20,held,yes,25,17,",
-      "3,sum x,10,new,yes,35,7,1",
-      "4,count,7,new,yes,42,0,1",
-      "1,sum x,30,dropped,no,,,",
-    ])
-    at_new = Command { ..plan_at_real, server: :url("{offline_url}/new"), budget: 72 }
-    expect Command { ..at_new, moved: true, forget_wait: true }.run()
-      == CommandResult { stdout, stderr: plan_summary("3 of 3", 60, 72) }
-    expect Command { ..plan_at_real, budget: 72 }.run()
-      == CommandResult { stdout, stderr: plan_summary("3 of 3", 150, 72) }
-
-    refused = at_new.run()
-    expect refused.exit_code == 2 and refused.stdout == "" and refused.stderr.contains("--moved")
-    expect disk_changes() == changes
-  })
-}
-
-test "a plan counts a dropped query against the budget" {
-  with_used_ledger(() => {
-    expect Command { ..plan_at_real, budget: 65 }.run() == CommandResult {
-      exit_code: 1,
-      stdout: plan_text([
-        "1,count,5,answered,no,5,30,",
-        "2,sum y,20,held,yes,25,10,",
-        "3,sum x,10,new,yes,35,0,1",
-        "4,count,7,new,no,42,-7,1",
-        "1,sum x,30,dropped,no,,,",
-      ]),
-      stderr: plan_summary("2 of 3", 90, 72),
-    }
-
-    expect Command { ..plan_at_real, budget: 54 }.run() == CommandResult {
-      exit_code: 1,
-      stdout: plan_text([
-        "1,count,5,answered,no,5,19,",
-        "2,sum y,20,held,no,25,-1,",
-        "3,sum x,10,new,no,35,-11,1",
-        "4,count,7,new,no,42,-18,1",
-        "1,sum x,30,dropped,no,,,",
-      ]),
-      stderr: plan_summary("0 of 3", 0, 72),
-    }
-  })
-}
-
-test "a plan's figures are exact, however large" {
-  most = Int.max_value()
-  with_queries("{most} a\n0 b\n{most} c\n", () => {
-    expect Command { ..plan_at_real, budget: most, limit: 1, window: 8784h }.run()
-      == CommandResult {
-        exit_code: 1,
-        stdout: plan_text([
-          "1,a,{most},new,yes,{most},0,",
-          "2,b,0,new,yes,{most},0,",
-          "3,c,{most},new,no,18446744073709551614,-{most},",
-        ]),
-        stderr: no_ledger + plan_summary("2 of 3", 31_622_400, i128(most) * 2),
-      }
-  })
-}
-
-test "a plan with nothing left to send exits 0, even if the budget is overspent" {
-  with_queries("30 count\n", () => {
-    expect usual.run().exit_code == 0
-    expect Command { budget: 20, plan: true }.run() == CommandResult {
-      stdout: plan_text(["1,count,30,answered,no,30,-10,"]),
-      stderr: plan_summary("0 of 0", 0, 30),
-    }
-  })
-}
-
-test "a plan that can't print exits 5" {
-  with_queries(three_queries, () => {
-    process = Command { plan: true }.start()
-    process.close_output()
-    expect process.wait_for_exit(1s) == 5 and process.stderr().contains("can't print the plan")
-    expect process.stderr().ends_with(plan_summary("3 of 3", 60, 100))
-  })
-}
-
-fn expect_same_refusal(command: Command) {
-  planned = Command { ..command, plan: true }.run()
-  expect planned.exit_code == 2 and planned.stdout == "" and planned == command.run()
-}
-
-test "a plan refuses what a run refuses, in the same words" {
-  with_queries("30 count\n", () => {
-    expect usual.run().exit_code == 0
-    write_file("bad_line", "7\n")
-    write_file("edited", "5 sum age\n")
-    write_file("damaged/ledger.jsonl", "oops\noops\n")
-    write_file("nested/ledger.jsonl/file", "")
-    write_file("piped/file", "")
-    main_host().run_function(() => {
-      {
-        file_details.make_symlink("gone", "broken")
-        file_details.make_pipe("piped/ledger.jsonl", 0o600)
-      } catch e {
-        panic("{e}")
-      }
-    })
-
-    // With a bad ledger as well, the first mistake has to be the same one.
-    for ledger in ["book", "damaged"] {
-      for command in [
-        Command { ledger, limit: 0 },
-        Command { ledger, server: :url("ftp://127.0.0.1:9") },
-        Command { ledger, server: :peer("trial") },
-        Command { ledger, file: "missing" },
-        Command { ledger, file: "bad_line" },
-        Command { ledger, file: "edited" },
-      ] {
-        expect_same_refusal(command)
-      }
-    }
-
-    for ledger in ["damaged", "edited", "edited/book", "nested", "piped", "broken"] {
-      expect_same_refusal(Command { ledger })
-    }
-  })
-}
-
-test "a read-only ledger will do for a plan, and its torn last line stays" {
-  with_used_ledger(() => {
-    whole = Command { ..plan_at_real, budget: 72 }.run()
-    torn = used_ledger.join("\n") + "\n" + `{"sent":{"posi`
-    write_file(ledger_path, torn)
-    main_host().run_function(() => {
-      {
-        file_details.chmod(ledger_path, 0o444)
-        file_details.chmod("book", 0o555)
-      } catch e {
-        panic("{e}")
-      }
-    })
-
-    expect Command { ..plan_at_real, budget: 72 }.run() == whole and read_file(ledger_path) == torn
-    expect Command { ..plan_at_real, plan: false }.run().stderr.contains("access is denied")
-  })
-}
-
-test "a plan shows how far a run has got, and doesn't wait for it" {
-  with_queries(three_queries, () => {
-    set_peer("noise", :slow(5s))
-    running = usual.start()
-    wait(7s)
-
-    planning = Command { plan: true }.start()
-    expect planning.wait_for_exit(100ms) == 0
-    expect rows_of_plan(planning.stdout()).map(row => row.state) == ["answered", "held", "new"]
-    expect not planning.stdout().contains("dropped")
-    expect running.wait_for_exit(2m) == 0 and running.stdout() == all_rows
-  })
-}
-
-test "plans that start at the same time as a run don't get in its way" {
-  with_queries(three_queries, () => {
-    commands = [Command { plan: true }, usual, Command { plan: true }]
-    runs = simulate(only: [], () => tasks.map(commands, command => command.run()))
-    expect runs.all(run => run.exit_code == 0) and runs[1].stdout == all_rows
-    expect Peers.arrivals.size == 3
-  })
-}
-
-type Limit = Int where 1 <= it <= 3
-data NextRun { budget: Budget, limit: Limit, peer: Peer, moved: Bool, forget_wait: Bool }
-
-test "after any earlier runs, a run does what its plan says, when it says" (
-  attempts: Attempts,
-  file: QueryFile,
-  next: NextRun,
-) {
-  set_time_limit(120s)
-  with_queries("", () => {
-    for attempt in attempts { _ = attempt.make() }
-    wait(10s)  // Whatever is still on its way arrives.
-
-    // The server has to answer every request, so the query that it refuses is corrected.
-    write_file("queries", file.text.replace("nothing", "pay") + "0 count\n5 sum pay\n")
-    set_peer("noise", :ok, optional: true)
-    expect_run_to_keep_to_plan(Command {
-      server: :peer(next.peer.name),
-      budget: next.budget,
-      limit: next.limit,
-      moved: next.moved,
-      forget_wait: next.forget_wait,
-    })
-  })
-}
-
-// ## Reusing answers
-
-// The ledger has bought 41.5 for query 1, which is `5 count`, and then has the lines `later`.
-fn write_ledger_with_count(later: Str) {
-  first = request_lines(1, "count", 5, `{"answered":"41.5"}`)
-  write_file(ledger_path, offline_server_line + first + later)
-}
-
-test "answers are reused during a wait and with no budget left, and later runs keep them" {
-  with_queries("5 count\n20 sum x\n# second table\n5 count\n20 sum x\n", () => {
-    write_ledger_with_count(request_lines(2, "sum x", 20, `{"answered":"900"}`, mistaken_wait_ms))
-    expect Command { ..offline, budget: 25, reuse: true, plan: true }.run() == CommandResult {
-      stdout: plan_text([
-        "1,count,5,answered,no,5,20,",
-        "2,sum x,20,answered,no,25,0,",
-        "3,count,0,new,no,25,0,1",
-        "4,sum x,0,new,no,25,0,2",
-      ]),
-      stderr: plan_summary("0 of 2", 0, 25),
-    }
-
-    bought = report.header + "1,count,5,41.5,5\n2,sum x,20,900,25\n"
-    plain = Command { ..offline, budget: 25 }.run()
-    expect plain.exit_code == 1 and plain.stdout == bought
-    expect plain.stderr.contains("stopped before query 3")
-
-    stdout = bought + "3,count,0,41.5,25\n4,sum x,0,900,25\n"
-    summary = "paced: answered 4 of 4, and spent 25 of 25 micro-units\n"
-    expect Command { ..offline, budget: 25, reuse: true }.run() == CommandResult {
-      stdout,
-      stderr: "paced: query 3 reuses the answer to query 1\n"
-        + "paced: query 4 reuses the answer to query 2\n{summary}",
-    }
-
-    expect Command { ..offline, budget: 25, reuse: each(false, true) }.run()
-      == CommandResult { stdout, stderr: summary }
-    expect Command { ..offline, budget: 30, plan: true }.run() == CommandResult {
-      stdout: plan_text([
-        "1,count,5,answered,no,5,25,",
-        "2,sum x,20,answered,no,25,5,",
-        "3,count,0,answered,no,25,5,1",
-        "4,sum x,0,answered,no,25,5,2",
-      ]),
-      stderr: plan_summary("0 of 0", 0, 25),
-    }
-
-    write_file("queries", "5 count\n20 sum x\n0 count\n20 sum x\n")
-    expect Command { ..offline, budget: 25, reuse: true }.run() == CommandResult {
-      exit_code: 2,
-      stderr: "paced: query 3 was answered as count at a cost of 5, and has to stay that way\n",
-    }
-  })
-}
-
-test "the earliest answer is reused even if the budget is overspent, up to where the run stops" {
-  with_queries("5 count\n5 count\n5 count\n7 count\n5 count\n", () => {
-    write_ledger_with_count(request_lines(2, "count", 5, `{"answered":"38"}`))
-    expect Command { ..offline, budget: 8, reuse: true }.run() == CommandResult {
-      exit_code: 1,
-      stdout: report.header + "1,count,5,41.5,5\n2,count,5,38,10\n3,count,0,41.5,10\n",
-      stderr: "paced: query 3 reuses the answer to query 1\n"
-        + "paced: stopped before query 4, which costs 7 with -2 remaining\n"
-        + "paced: answered 3 of 5, and spent 10 of 8 micro-units\n",
-    }
-  })
-}
-
-test "a plan counts on answers that the same run would get, or would with budget enough" {
-  with_queries("5 count\n5 count\n10 sum x\n5 count\n6 count\n10 sum x\n6 count\n", () => {
-    expect Command { ..offline, budget: 15, reuse: true, plan: true }.run() == CommandResult {
-      exit_code: 1,
-      stdout: plan_text([
-        "1,count,5,new,yes,5,10,",
-        "2,count,0,new,no,5,10,1",
-        "3,sum x,10,new,yes,15,0,",
-        "4,count,0,new,no,15,0,1",
-        "5,count,6,new,no,21,-6,1",
-        "6,sum x,0,new,no,21,-6,3",
-        "7,count,0,new,no,21,-6,1",
-      ]),
-      stderr: no_ledger + plan_summary("2 of 7", 60, 21),
-    }
-  })
-}
-
-const rows_with_reuse = report.header + "1,count,30,5.5,30\n2,count,0,5.5,30\n3,sum age,40,7.5,70\n"
-
-test "a reused answer doesn't count toward the limit, in its own run or the next" {
-  with_queries("30 count\n30 count\n", () => {
-    if each(false, true) { expect Command { reuse: true }.run().exit_code == 0 }
-
-    write_file("queries", three_queries)
-    process = Command { reuse: true }.start()
-    expect process.wait_for_exit(1s) == 0 and Peers.arrivals.size == 2 and Peers.total() == 70
-    expect process.stdout() == rows_with_reuse
-  })
-}
-
-test "a repeat that may have been charged reuses the answer, and its cost stays held" {
-  with_queries("5 count\n5 count\n1 sum x\n", () => {
-    request = request_lines(2, "count", 5, `"maybe_charged"`)
-    write_ledger_with_count(each(request, "{request.lines()[0]}\n"))  // A kill cut the second off.
-    expect Command { ..offline, budget: 10, reuse: true, plan: true }.run() == CommandResult {
-      exit_code: 1,
-      stdout: plan_text([
-        "1,count,5,answered,no,5,0,",
-        "2,count,0,new,no,5,0,1",
-        "3,sum x,1,new,no,6,-1,",
-        "2,count,5,dropped,no,,,",
-      ]),
-      stderr: plan_summary("0 of 2", 0, 11),
-    }
-
-    for reuse in [true, false] {
-      run = Command { ..offline, budget: 10, reuse }.run()
-      expect run.exit_code == 1
-      expect run.stdout == report.header + "1,count,5,41.5,5\n2,count,0,41.5,5\n"
-      expect run.stderr.contains("spent 5 of 10 micro-units, with 5 more held")
-    }
-  })
-}
-
-test "another server's answer isn't reused" {
-  with_queries("5 count\n5 count\n", () => {
-    write_ledger_with_count("")
-    saved = read_file(ledger_path)
-    run = Command { reuse: true }.run()
-    expect run.exit_code == 2 and run.stdout == "" and read_file(ledger_path) == saved
-  })
-}
-
-test "two runs at once reuse an answer once" {
-  with_queries(three_queries, () => {
-    command = Command { reuse: true }
-    runs = simulate(only: [], () => tasks.map_index(2, _ => command.run()))
-    expect runs.any(run => run.exit_code == 0 and run.stdout == rows_with_reuse)
-    expect runs.sum(run => run.stderr.count("reuses")) == 1 and Peers.arrivals.size == 2
-  })
-}
-
-test "whatever fails, a repeat reuses its answer and is never sent" {
-  set_time_limit(120s)
-  with_queries(three_queries, () => {
-    set_peer_deadline("noise", 10s)
-    first = simulate(() => Command { reuse: true }.run())
-    remove_any_line_of_zeros()
-
-    // What was printed was saved, so it's there for a run that neither reuses nor sends.
-    expect Command { budget: 0 }.run().stdout.contains("2,count,0,")
-      or not first.stdout.contains("2,count,0,")
-    remove_any_line_of_zeros()  // The simulation may cut the power after that run too.
-
-    last = Command { reuse: true }.run()
-    expect last.exit_code == 0 and last.stdout == rows_with_reuse
-    expect Peers.total() == 70 and not Peers.keys.any(key => key.starts_with("2-"))
-  })
-}
-
-table Line   | text: Str {
-  count      | "20 count\n"
-  dear_count | "35 count\n"
-  free_count | "0 count\n"
-  sum        | "20 sum age\n"
-}
-
-// The analyst adds a table's queries to the file, and runs it.
-data Sitting { added: Lines, reuse: Bool, trouble: Trouble, finish: Finish }
-type Lines = List<Line> where it.size <= 3
-type Sittings = List<Sitting> where it.size <= 5
-
-// The fake server itself checks the budget.
-test "as a file grows, a reused answer is the server's earliest, and no charge is lost" (
-  sittings: Sittings,
-  budget: Budget,
-  reuse: Bool,
-) {
-  set_time_limit(120s)
-  with_queries("", () => {
-    Peers.varies = true
-    var file = "", printed = ""
-    for sitting in sittings {
-      file += sitting.added.map(line => line.text).join("")
-      write_file("queries", file)
-      set_peer("noise", response_for(sitting.trouble), optional: true)
-      earlier = Peers.keys.size
-      output = run_until(sitting.finish, Command { tries: 1, reuse: sitting.reuse })
-      wait(10s)  // Whatever is still on its way arrives.
-
-      expect output.starts_with(printed) or printed.starts_with(output)  // No answer changes.
-      if output.size > printed.size { printed = output }
-      for key in Peers.keys[earlier..] {
-        index = number(key.cut('-').0) - 1
-        expect not sitting.reuse or file.lines().find(file.lines()[index]) == index
-      }
-    }
-
-    // The file ends with a repeat of each line.
-    file += file
-    write_file("queries", file)
-    set_peer("noise", :ok, optional: true)
-    expect_run_to_keep_to_plan(Command { budget, reuse })
-
-    (accounts, queue, lines) = (saved_ledger(), queries.parse(file), file.lines())
-    expect (report.header + report.rows(accounts, 0)).starts_with(printed)
-    for index, answer in accounts.answers {
-      bought =
-        queue[if answer.source is none { index } else { lines.find(lines[index]) else never }]
-      expect answer.value == "{bought.text.size}.5{bought.position}"
-      expect Peers.charges.get(bought.key()) == bought.cost
-    }
-
-    expect accounts.spent <= Peers.total() <= accounts.spent + accounts.held_total() <= 100
-    expect Peers.kept_to_limit()
   })
 }
 

@@ -11,6 +11,8 @@ pub const ledger_path = "book/ledger.jsonl"
 // A ledger that has no such line is one from before addresses were saved.
 pub const offline_server_line = "\{\"server\":\"{offline_url}\"}\n"
 
+pub const mistaken_wait_ms = 1_000_000_000_000
+
 // The ledger's lines for one request, which has ended.
 pub fn request_lines(position: Int, text: Str, cost: Int, outcome: Str, wait_ms: Int = 0) -> Text {
   sent = "\"position\":{position},\"text\":\"{text}\",\"cost\":{cost},\"timeout_ms\":500"
