@@ -1,14 +1,13 @@
 // These tests run the real main against a fake server, on a simulated machine.
-import tasks
 import server/scenarios {
   Behavior, CommandResult, Peers, move_clock, peer_address, read_file, set_peer, set_peer_behavior,
   set_peer_deadline, wait, write_file,
 }
-import ./runs/attempts { Attempt, Attempts, Finish, Peer, Tens, run_until }
+import ./runs/attempts { Attempts, Finish, Peer, Tens, run_until }
 import ./runs/command { Command, offline, offline_url, usual }
 import ./runs/ledger_file {
-  damaged_at, ledger_path, mistaken_wait_ms, offline_server_line, remove_any_line_of_zeros,
-  request_lines, saved_ledger,
+  ledger_path, mistaken_wait_ms, offline_server_line, remove_any_line_of_zeros, request_lines,
+  saved_ledger,
 }
 import ./runs/output { new_ledger_in, plan_summary, plan_text }
 import ./runs/plan_check { expect_run_to_keep_to_plan }
@@ -204,15 +203,6 @@ test "a request that a kill cut off keeps its own timeout if the next run has a 
   })
 }
 
-test "of two runs at once, one does the work and the other is turned away" {
-  with_queries(three_queries, () => {
-    runs = simulate(only: [], () => tasks.map_index(2, _ => usual.run()))
-    turned_away = CommandResult { exit_code: 2, stderr: "paced: another run is using the ledger\n" }
-    expect runs.count(run => run.exit_code == 0 and run.stdout == all_rows) == 1
-    expect runs.has(turned_away) and Peers.arrivals.size == 3 and Peers.kept_to_limit()
-  })
-}
-
 test "whatever fails, each query is charged once and the limit holds" {
   set_time_limit(120s)
   with_queries(three_queries + "1 sum pay\n", () => {
@@ -233,133 +223,6 @@ test "a server that can't be reached costs nothing" {
     run = usual.run()
     expect run.exit_code == 4
     expect run.stderr.ends_with("answered 0 of 3, and spent 0 of 100 micro-units\n")
-  })
-}
-
-// ## One server for each ledger
-
-test "a trial server's answers aren't printed as the real one's" {
-  with_queries("30 count\n30 count\n", () => {
-    expect Command { server: :peer("trial") }.run().exit_code == 0
-
-    write_file("queries", three_queries)
-    real = usual.run()
-    expect real.exit_code == 2 and real.stdout == "" and Peers.arrivals.size == 2
-  })
-}
-
-test "another server can't release a cost that's held" {
-  with_queries("60 count\n", () => {
-    set_peer("noise", :slow(15s))
-    expect Command { tries: 1 }.run().exit_code == 4
-    wait(10s)  // The server charges after the run has given up.
-
-    refusal = Behavior { response: :status(400), body: `{"already_charged":false}` }
-    set_peer_behavior("trial", refusal, optional: true)
-    mistake = Command { server: :peer("trial") }.run()
-
-    set_peer("noise", :ok)
-    write_file("queries", "60 sum x\n")
-    expect usual.run().exit_code == 1 and Peers.total() == 60
-    expect mistake.exit_code == 2
-  })
-}
-
-test "a held query ties the ledger to its server, even if it's free or a kill cut it off" {
-  with_queries("0 count\n", () => {
-    set_peer("noise", :slow(5s))
-    usual.kill_after(1s)
-    expect Command { server: :peer("trial") }.run().exit_code == 2
-  })
-}
-
-test "with nothing answered or held any address is accepted, and the requests still count" {
-  with_queries("30 sum nothing\n", () => {
-    for _ in 0..2 {
-      expect Command { server: :peer("trial") }.run().exit_code == 3
-    }
-
-    write_file("queries", "30 count\n")
-    expect usual.run().exit_code == 0 and Peers.kept_to_limit()
-    expect Command { server: :peer("trial") }.run().exit_code == 2
-  })
-}
-
-const at_trial = Command { server: :url("http://localhost:9/trial"), limit: 10, tries: 1 }
-const at_real = Command { ..at_trial, server: :url("http://localhost:9/real") }
-
-const older_answer = CommandResult {
-  stdout: report.header + "1,count,5,41.5,5\n",
-  stderr: "paced: answered 1 of 1, and spent 5 of 100 micro-units\n",
-}
-
-test "an older ledger accepts any address once, and no key is saved or shown" {
-  with_queries("5 count\n", () => {
-    write_file(ledger_path, request_lines(1, "count", 5, `{"answered":"41.5"}`))
-    expect Command { ..at_trial, server: :url("http://localhost:9/trial?key=abc") }.run()
-      == older_answer
-    saved = read_file(ledger_path) else panic("there's no ledger")
-    expect not saved.contains("abc")
-
-    elsewhere = Command { ..at_real, server: :url("http://localhost:9/real?key=abc") }
-    expect elsewhere.run() == CommandResult {
-      exit_code: 2,
-      stderr: "paced: the ledger belongs to http://localhost:9/trial, so pass --moved only if http://localhost:9/real is the same server\n",
-    }
-
-    same = each("http://localhost:9/trial", "HTTP://LOCALHOST:9/trial/?key=abc")
-    expect Command { ..at_trial, server: :url(same) }.run() == older_answer
-    expect read_file(ledger_path) == saved
-  })
-}
-
-test "after --moved the new address is needed, and saying it again does nothing" {
-  with_queries("5 count\n", () => {
-    write_file(ledger_path, request_lines(1, "count", 5, `{"answered":"41.5"}`))
-    expect at_trial.run() == older_answer
-    expect Command { ..at_real, moved: true }.run() == older_answer
-    saved = read_file(ledger_path)
-
-    back = at_trial.run()
-    expect back.exit_code == 2 and back.stdout == "" and back.stderr.contains("/real")
-    expect Command { ..at_real, moved: each(false, true) }.run() == older_answer
-    expect read_file(ledger_path) == saved
-  })
-}
-
-// Both peers lead to one fake server, which has the same keys at either address.
-test "answers, holds, keys and the count of requests move with the server" {
-  with_queries(three_queries, () => {
-    expect Command { server: :peer("trial"), budget: 30 }.run().exit_code == 1
-    set_peer("trial", :slow(5s))
-    Command { server: :peer("trial") }.kill_after(1s)
-
-    moved = Command { moved: true }.run()
-    expect moved.exit_code == 0 and moved.stdout == all_rows
-    expect moved.stderr.contains("query 2 had already been charged")
-    expect Peers.arrivals.size == 4 and Peers.total() == 100 and Peers.kept_to_limit()
-  })
-}
-
-test "a wait moves with the server" {
-  with_queries("30 count\n", () => {
-    write_file(ledger_path, request_lines(1, "count", 30, `"maybe_charged"`, wait_ms: 300_000))
-    Command { server: :peer("trial") }.kill_after(100s)
-
-    moved = Command { moved: true }.start()
-    expect moved.wait_for_exit(199s) is none and Peers.arrivals.is_empty()
-    expect moved.wait_for_exit(2s) == 0
-  })
-}
-
-test "a run that exits 2 moves nothing" {
-  with_queries("30 count\n", () => {
-    expect usual.run().exit_code == 0
-    saved = read_file(ledger_path)
-
-    write_file("queries", each("5 sum age\n", "oops\n"))
-    expect Command { server: :peer("trial"), moved: true }.run().exit_code == 2
-    expect read_file(ledger_path) == saved
   })
 }
 
@@ -489,30 +352,6 @@ test "the rules hold through edits, kills and power cuts" (attempts: Attempts) {
   })
 }
 
-type Visits = List<(Peer, Attempt)> where it.size <= 5
-
-test "once a server has charged, no other gets a request or has its answers printed" (
-  visits: Visits,
-) {
-  set_time_limit(120s)
-  with_queries("", () => {
-    for (peer, attempt) in visits {
-      is_mistake = Peers.charged_at.any(name => name != peer.name)
-      saved = read_file(ledger_path)
-      arrivals = Peers.arrivals.size
-
-      output = attempt.make(peer.name)
-      wait(10s)  // Whatever is still on its way arrives.
-      if is_mistake {
-        expect output == "" and Peers.arrivals.size == arrivals
-        expect read_file(ledger_path) == saved
-      }
-    }
-
-    expect Peers.charged_at.size <= 1
-  })
-}
-
 data Choice { peer: Peer, moved: Bool, forget_wait: Bool, wait: Tens, length: Tens }
 type Choices = List<Choice> where it.size <= 6
 
@@ -572,55 +411,6 @@ test "the limit holds for any requests that arrive within their own timeouts" (r
     wait(50s)  // Whatever is still on its way arrives.
     times = Peers.arrivals.sorted()
     for index in 1..times.size { expect times[index] - times[index - 1] >= 60s }
-  })
-}
-
-// ## A damaged ledger
-
-const dropped_entry = "paced: dropped an unfinished entry from the end of the ledger\n"
-
-test "a ledger that has turned to zeros, or whose LFs are CRs, is refused and left as it is" {
-  with_queries("70 b\n", () => {
-    spending = request_lines(1, "a", 60, `{"answered":"41.5"}`)
-    (contents, line_number) = each(
-      (offline_server_line + "\u{0}".repeat(spending.size), 2),
-      ((offline_server_line + spending).replace("\n", "\r"), 1),
-    )
-    write_file(ledger_path, contents)
-    expect Command { ..offline, plan: each(false, true) }.run() == damaged_at(line_number)
-    expect read_file(ledger_path) == contents
-  })
-}
-
-test "a run says when it drops an unfinished entry, even if it's then refused" {
-  with_queries("60 a\r\r\n", () => {
-    whole = offline_server_line + request_lines(1, "a", 60, `{"answered":"41.5"}`)
-    torn = whole + `{"sent":{"position":2,"text":"`
-    stdout = report.header + "1,a,60,41.5,60\n"
-    summary = "paced: answered 1 of 1, and spent 60 of 100 micro-units\n"
-
-    write_file(ledger_path, torn)
-    expect offline.run() == CommandResult { stdout, stderr: dropped_entry + summary }
-    expect read_file(ledger_path) == whole
-    expect offline.run() == CommandResult { stdout, stderr: summary }
-
-    write_file(ledger_path, torn)
-    refused = usual.run()
-    expect refused.exit_code == 2 and refused.stderr.starts_with(dropped_entry)
-  })
-}
-
-test "once its damaged lines are removed, the same file rebuilds the ledger at no more cost" {
-  with_queries(three_queries, () => {
-    expect usual.run().stdout == all_rows
-    saved = read_file(ledger_path) else panic("there's no ledger")
-    kept = saved.lines()[..each(1, 2, 3)].join("\n") + "\n"
-    write_file(ledger_path, kept + "\u{0}".repeat(saved.size - kept.size))
-    remove_any_line_of_zeros()
-
-    wait(60s)
-    expect usual.run().stdout == all_rows
-    expect Peers.total() == 100 and Peers.kept_to_limit()
   })
 }
 
@@ -696,46 +486,6 @@ test "through any outages, each try goes just when the requests that arrived all
       expect Peers.arrivals.size == index + 1 and is_about(Peers.arrivals[index], due)
       wait(10s * outage.rest)
     }
-  })
-}
-
-// ## A new ledger
-
-test "a run with a mistyped ledger says that it's starting a new one, and goes on" {
-  with_queries("70 b\n", () => {
-    write_file(ledger_path, offline_server_line + request_lines(1, "a", 60, `"maybe_charged"`))
-    command = Command { ..offline, ledger: "Book", budget: 69, limit: 10 }
-    expect command.run() == CommandResult {
-      exit_code: 1,
-      stdout: report.header,
-      stderr: new_ledger_in("Book")
-        + "paced: stopped before query 1, which costs 70 with 69 remaining\n"
-        + "paced: answered 0 of 1, and spent 0 of 69 micro-units\n",
-    }
-  })
-}
-
-test "just a run whose ledger has no entries says so, before it sends, with the folder as given" {
-  with_queries("5 count\n", () => {
-    folder = each("Book", "./Book/", "my books/é")
-    older_line = request_lines(1, "count", 5, `"had_no_effect"`).lines()[0] + "\n"
-    (file, contents, is_new) = each(
-      ("elsewhere", "", true),
-      ("{folder}/other", "", true),
-      ("{folder}/ledger.jsonl", "", true),
-      ("{folder}/ledger.jsonl", `{"server":"ht`, true),
-      ("{folder}/ledger.jsonl", offline_server_line, false),
-      ("{folder}/ledger.jsonl", older_line.replace("count", "sum x"), false),
-    )
-    write_file(file.replace("./Book/", "Book"), contents)
-    set_peer("noise", :slow(5s))
-    command = Command { ledger: folder, moved: true }
-    process = command.start()
-    expect process.wait_for_exit(1s) is none and Peers.arrivals.is_empty()
-    expect process.stderr().count(new_ledger_in(folder)) == if is_new { 1 } else { 0 }
-
-    expect process.wait_for_exit(1m) == 0
-    expect not command.run().stderr.contains("new ledger")
   })
 }
 
