@@ -66,6 +66,25 @@ test "a file in which an answered query has moved is refused" {
   })
 }
 
+test "a file in which a held query has moved down is refused" {
+  with_queries("7 b\n60 a\n", () => {
+    write_file(ledger_path, offline_server_line + request_lines(1, "a", 60, `"maybe_charged"`))
+    expect offline.run() == CommandResult {
+      exit_code: 2,
+      stderr: "paced: query 1 was sent as a at a cost of 60, and has to stay that way\n",
+    }
+  })
+}
+
+test "a bad line's number counts comments and blank lines" {
+  with_queries("\u{feff}# ages\n5 count\n\n0.25 sum age\n", () => {
+    expect offline.run() == CommandResult {
+      exit_code: 2,
+      stderr: "paced: line 4: the line has to begin with a cost in whole micro-units, such as 250000\n",
+    }
+  })
+}
+
 test "nothing is sent if the file, the ledger or an option is wrong" {
   with_queries("5 count\n7\n", () => {
     expect usual.run()

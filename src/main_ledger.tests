@@ -91,6 +91,26 @@ test "a run says when it drops an unfinished entry, even if it's then refused" {
   })
 }
 
+test "a request that's followed by another, and not by its ending, is damage" {
+  with_queries("5 a\n", () => {
+    request = request_lines(1, "a", 5, `{"answered":"41.5"}`)
+    write_file(ledger_path, offline_server_line + "{request.lines()[0]}\n{request}")
+    expect offline.run() == damaged_at(3)
+  })
+}
+
+test "an answer that lacks only its line end is dropped, and its cost is held" {
+  with_queries(" 5\tsum \"pay\", net \r\n6 b\r\n", () => {
+    requests = request_lines(1, `sum \"pay\", net`, 5, `{"answered":"-1.50e3"}`)
+      + request_lines(2, "b", 6, `{"answered":"7"}`)
+    write_file(ledger_path, offline_server_line + requests.trim_suffix("\n"))
+    run = Command { ..offline, budget: 10 }.run()
+    expect run.exit_code == 1
+    expect run.stdout == report.header + `1,"sum ""pay"", net",5,-1.50e3,5` + "\n"
+    expect run.stderr.contains("answered 1 of 2, and spent 5 of 10 micro-units, with 6 more held")
+  })
+}
+
 test "once its damaged lines are removed, the same file rebuilds the ledger at no more cost" {
   with_queries(three_queries, () => {
     expect usual.run().stdout == all_rows

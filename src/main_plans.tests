@@ -5,8 +5,8 @@ import server/scenarios {
   CommandResult, Peers, main_host, move_clock, read_file, set_peer, wait, write_file,
 }
 import ./runs/attempts { Attempts, Budget, Peer, QueryFile }
-import ./runs/command { Command, offline_url, usual }
-import ./runs/ledger_file { ledger_path }
+import ./runs/command { Command, offline, offline_url, usual }
+import ./runs/ledger_file { ledger_path, offline_server_line, request_lines }
 import ./runs/output { no_ledger, plan_summary, plan_text, rows_of_plan }
 import ./runs/plan_check { disk_changes, expect_run_to_keep_to_plan }
 import ./runs/scene { NoisyServer, all_rows, three_queries, with_queries }
@@ -110,6 +110,32 @@ test "a plan counts a dropped query against the budget" {
         "1,sum x,30,dropped,no,,,",
       ]),
       stderr: plan_summary("0 of 3", 0, 72),
+    }
+  })
+}
+
+test "a plan gives a request that was cut off its own timeout, and then a window" {
+  with_queries("5 count\n6 b\n", () => {
+    cut_off = `{"sent":{"position":1,"text":"count","cost":5,"timeout_ms":30000}}`
+    write_file(ledger_path, offline_server_line + "{cut_off}\n")
+    expect Command { ..offline, timeout: 2s, plan: true }.run() == CommandResult {
+      stdout: plan_text(["1,count,5,held,yes,5,95,", "2,b,6,new,yes,11,89,"]),
+      stderr: plan_summary("2 of 2", 150, 11),
+    }
+  })
+}
+
+test "a plan leaves out a hold that was released, and a try that sent nothing" {
+  with_queries("40 b\n", () => {
+    (past, future) = (Clock.now() - 24h, Clock.now() + 24h)
+    requests = request_lines(1, "c", 30, `"maybe_charged"`, at: past)
+      + request_lines(1, "c", 30, `"never_charged"`, at: past)
+      + request_lines(1, "a", 60, `"maybe_charged"`, at: past)
+      + request_lines(1, "a", 60, `"not_sent"`, at: future)
+    write_file(ledger_path, offline_server_line + requests)
+    expect Command { ..offline, plan: true }.run() == CommandResult {
+      stdout: plan_text(["1,b,40,new,yes,40,0,", "1,a,60,dropped,no,,,"]),
+      stderr: plan_summary("1 of 1", 0, 100),
     }
   })
 }

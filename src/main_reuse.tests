@@ -132,8 +132,18 @@ test "a repeat that may have been charged reuses the answer, and its cost stays 
       run = Command { ..offline, budget: 10, reuse }.run()
       expect run.exit_code == 1
       expect run.stdout == report.header + "1,count,5,41.5,5\n2,count,0,41.5,5\n"
-      expect run.stderr.contains("spent 5 of 10 micro-units, with 5 more held")
+      expect run.stderr.contains("answered 2 of 3, and spent 5 of 10 micro-units, with 5 more held")
     }
+
+    wait(10s)  // A request that was cut off has its time to arrive.
+    planned = Command { ..offline, budget: 11, limit: 10, plan: true }.run()
+    expect planned.exit_code == 0 and planned.stderr == plan_summary("1 of 1", 0, 11)
+    expect planned.stdout == plan_text([
+      "1,count,5,answered,no,5,1,",
+      "2,count,0,answered,no,5,1,1",
+      "3,sum x,1,new,yes,6,0,",
+      "2,count,5,dropped,no,,,",
+    ])
   })
 }
 

@@ -13,10 +13,18 @@ pub const offline_server_line = "\{\"server\":\"{offline_url}\"}\n"
 
 pub const mistaken_wait_ms = 1_000_000_000_000
 
-// The ledger's lines for one request, which has ended.
-pub fn request_lines(position: Int, text: Str, cost: Int, outcome: Str, wait_ms: Int = 0) -> Text {
+// The ledger's lines for one request, which ended `at` that time, or else just now.
+pub fn request_lines(
+  position: Int,
+  text: Str,
+  cost: Int,
+  outcome: Str,
+  wait_ms: Int = 0,
+  at: Moment? = none,
+) -> Text {
   sent = "\"position\":{position},\"text\":\"{text}\",\"cost\":{cost},\"timeout_ms\":500"
-  ended = "\"outcome\":{outcome},\"at\":\"{Clock.now()}\",\"grace_ms\":0,\"wait_ms\":{wait_ms}"
+  ended =
+    "\"outcome\":{outcome},\"at\":\"{at else Clock.now()}\",\"grace_ms\":0,\"wait_ms\":{wait_ms}"
   "\{\"sent\":\{{sent}}}\n\{\"ended\":\{{ended}}}\n"
 }
 
