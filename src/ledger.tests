@@ -1,9 +1,20 @@
 const first = Query { position: 1, text: "count", cost: 30 }
 const second = Query { position: 2, text: "sum age", cost: 70 }
 
+// Puts one request through the ledger, as a run does.
 fn Ledger.send(edit self, query: Query, budget: Micros, outcome: Outcome) {
   charge = @reserve(query, budget)
   @settle(charge, outcome)
+}
+
+// The ledger for other modules' tests. Each request is for the first position that has no answer.
+pub fn ledger_after(requests: [(Text, Micros, Outcome)]) -> Ledger {
+  var ledger = Ledger.new()
+  for (text, cost, outcome) in requests {
+    ledger.send(Query { position: ledger.answers.size + 1, text, cost }, Int.max_value(), outcome)
+  }
+
+  ledger
 }
 
 test "a query is counted once, however many times it's sent" {

@@ -1,16 +1,4 @@
-import ./ledger { Outcome }
-
-// Each request is for the first position that has no answer.
-fn ledger_after(requests: [(Text, Micros, Outcome)]) -> Ledger {
-  var accounts = Ledger.new()
-  for (text, cost, outcome) in requests {
-    query = Query { position: accounts.answers.size + 1, text, cost }
-    charge = accounts.reserve(query, Int.max_value())
-    accounts.settle(charge, outcome)
-  }
-
-  accounts
-}
+import ./ledger { ledger_after }
 
 test "nothing is sent from the first query that the budget can't cover, even if it's free" {
   planned = of(Ledger.new(), queries.parse("6 a\n4 b\n1 c\n0 d"), 10)

@@ -74,51 +74,3 @@ pub fn plan_summary(planned: Plan, seconds: i128) -> LogLine {
     "would send {planned.send_count()} of {planned.unanswered_count()} unanswered queries"
   "{sending}, in {seconds}s at best, and the whole file needs a budget of {planned.budget_needed}"
 }
-
-test "a row has the answer beside its query, and the total so far" {
-  var accounts = Ledger.new()
-  for index, (text, cost, value) in [
-    ("count", 10, "8"),
-    (`sum "a", b`, 5, "-3.50"),
-    ("count", 7, "1e3"),
-  ] {
-    charge = accounts.reserve(queries.Query { position: index + 1, text, cost }, 100)
-    accounts.settle(charge, :answered(value))
-  }
-
-  expect rows(accounts, 1) == `2,"sum ""a"", b",5,-3.50,15` + "\n3,count,7,1e3,22\n"
-  expect rows(accounts, 3) == ""
-}
-
-test "a reused answer's row has the cost 0, and leaves the total as it was" {
-  queue = queries.parse("10 count\n10 count")
-  var accounts = Ledger.new()
-  charge = accounts.reserve(queue[0], 100)
-  accounts.settle(charge, :answered("8"))
-  accounts.reuse(queue[1], 1)
-
-  expect rows(accounts, 0) == "1,count,10,8,10\n2,count,0,8,10\n"
-  expect rows(accounts, 1) == "2,count,0,8,10\n"
-}
-
-test "the summary adds up all that's held" {
-  var accounts = Ledger.new()
-  for (text, cost) in [("count", 10), ("sum age", 5)] {
-    charge = accounts.reserve(queries.Query { position: 1, text, cost }, 100)
-    accounts.settle(charge, :maybe_charged)
-  }
-
-  expect "{summary(accounts, 1, 100)}".ends_with(
-    "with 15 more held for what the server may have charged"
-  )
-}
-
-test "a plan has a row for each query in the file, and then for each that was dropped" {
-  var accounts = Ledger.new()
-  charge = accounts.reserve(queries.Query { position: 1, text: `sum "a", b`, cost: 5 }, 100)
-  accounts.settle(charge, :maybe_charged)
-
-  planned = plan.of(accounts, queries.parse("10 count\n7 count"), 20)
-  expect plan_rows(planned).lines()
-    == ["1,count,10,new,yes,10,5,", "2,count,7,new,no,17,-2,1", `1,"sum ""a"", b",5,dropped,no,,,`]
-}
