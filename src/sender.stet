@@ -11,6 +11,7 @@ import ./ledger { Ledger }
 import ./pacer { MaxRequests, Pacer, WindowLength }
 import ./queries { Micros, Position, Query }
 import ./server { Reply, Server }
+import ./waits { wait_after, wait_owed }
 
 const first_retry_delay = 1s
 const longest_retry_delay = 1m
@@ -253,7 +254,7 @@ pub fn Sender.answer(edit self, query: Query) {
   var failures = 0
   loop {
     reply = @try_once(query)
-    if reply.may_have_missed_wait {
+    if reply.wait.may_have_missed {
       Log.line("paced: the reply's headers couldn't be read, so a wait may have been missed")
     }
 
@@ -281,16 +282,6 @@ pub fn Sender.answer(edit self, query: Query) {
 // The latest request counts from `time` or later, and nothing is sent until then.
 spec fn is_counted_until(pacer: Pacer, time: MonotonicTime) -> Bool {
   pacer.ends.last() is some(end) and time <= end <= pacer.paused_until
-}
-
-spec fn requested_wait(reply: Reply, window: Duration) -> Duration {
-  match (reply.wait, reply.status) {
-    (some(wait), _) if reply.may_have_missed_wait => max(wait, window)
-    (some(wait), _) => wait
-    (none, _) if reply.may_have_missed_wait => window
-    (none, :busy) => window
-    (none, _) => 0s
-  }
 }
 
 fn Sender.try_once(edit self, query: Query) -> Reply {
@@ -328,7 +319,8 @@ fn Sender.try_once(edit self, query: Query) -> Reply {
     reply.outcome is :not_sent
       or any Clock.monotonic() returned ended {
         is_counted_until(@pacer, ended)
-          and @pacer.paused_until >= ended + requested_wait(reply, @limits.window)
+          and @pacer.paused_until
+            >= ended + wait_owed(reply.wait, reply.status is :busy, @limits.window)
       }
   }
 
@@ -350,7 +342,7 @@ fn Sender.try_once(edit self, query: Query) -> Reply {
       any Journal.save(_, entry) returned _ {
         entry is :ended(ending)
           and ending.outcome == reply.outcome
-          and ending.wait == requested_wait(reply, @limits.window)
+          and ending.wait == wait_owed(reply.wait, reply.status is :busy, @limits.window)
           and Clock.now returned ending.at
           and (reply.outcome is :not_sent
             or any Clock.monotonic() returned ended { @pacer.ends.last() == ended + ending.grace })
@@ -379,7 +371,7 @@ fn Sender.try_once(edit self, query: Query) -> Reply {
   reply = @server.ask(query)
   ended = Clock.monotonic()
   grace = grace_after(reply, ended - started, @limits.timeout)
-  wait = wait_after(reply, @limits.window)
+  wait = wait_after(reply.wait, reply.status is :busy, @limits.window)
   if reply.outcome is not :not_sent { @pacer.count(ended + grace, ended + wait) }
   @journal.save(:ended(Ending { outcome: reply.outcome, at: Clock.now(), grace, wait })) catch e {
     @ledger.settle(charge, :maybe_charged)  // That's how the next run will find it.
@@ -404,13 +396,6 @@ fn Sender.try_once(edit self, query: Query) -> Reply {
 // server. So it's given the rest of its timeout to get there.
 fn grace_after(reply: Reply, elapsed: Duration, timeout: Duration) -> Duration {
   if reply.outcome is :maybe_charged { max(timeout - elapsed, 0s).round_up(1ms) } else { 0s }
-}
-
-// A busy server is given a whole window if it doesn't say how long to wait, or may have said more
-// than was read.
-fn wait_after(reply: Reply, window: Duration) -> Duration {
-  if reply.may_have_missed_wait { return max(reply.wait else 0s, window) }
-  reply.wait else if reply.status is :busy { window } else { 0s }
 }
 
 fn wait_for_turn(pacer: Pacer) {

@@ -1,11 +1,10 @@
 // One request to the noisy-answer server, and what its reply means. README.md has the protocol.
 import json { Json }
-import time
 import web
 import ./address { Address }
 import ./ledger { Outcome }
 import ./queries { Micros, Query }
-import ./wire
+import ./waits
 
 pub type Server { api: web.Client, pub readonly address: Address }
 
@@ -24,13 +23,12 @@ pub type Status =
   | failed   // Another try may work.
   | refused  // Another try would end the same way.
 
-// `wait` is what the server asked for, and `reason` is for the analyst to read.
+// `reason` is for the analyst to read.
 pub data Reply {
   status: Status,
   outcome: Outcome,
   was_already_charged: Bool = false,
-  wait: Duration? = none,
-  may_have_missed_wait: Bool = false,  // It's a 429 or a 503 whose headers couldn't all be read.
+  wait: waits.Asked = waits.Asked {},
   reason: Text = "",
 }
 
@@ -82,7 +80,9 @@ pub fn Server.ask(self, query: Query) -> Reply {
   }
 
   claim if result.outcome is :not_sent {
-    result.wait is none and not result.may_have_missed_wait and result.status is not :busy
+    result.wait.retry_after is none
+      and not result.wait.may_have_missed
+      and result.status is not :busy
   }
 
   key = query.key()
@@ -116,20 +116,18 @@ pub fn Server.ask(self, query: Query) -> Reply {
 
 fn read_response(response: web.Response, now: Moment) -> Reply {
   body = read_body(response.body)
-  wait = requested_wait(response.headers, now)
+  wait = waits.asked_by(response, now)
   was_already_charged = body.already_charged == true
   if response.status == 200 and body.answer is some(answer) {
     return Reply { status: :answered, outcome: :answered(answer), was_already_charged, wait }
   }
 
-  has_all_headers = wire.has_all_headers(response)
   detail = body.error else "no answer"
   Reply {
-    status: status_of(response.status, has_all_headers and wait is not none),
+    status: status_of(response.status, wait.retry_after is not none, wait.may_have_missed),
     outcome: outcome_of(response.status, body.already_charged),
     was_already_charged,
     wait,
-    may_have_missed_wait: response.status is 429 | 503 and not has_all_headers,
     reason: "HTTP {response.status}: {detail}",
   }
 }
@@ -146,38 +144,17 @@ fn read_body(bytes: [u8]) -> Body {
   }
 }
 
-// A date is measured by the server's own clock, in case this machine's is ahead of it.
-fn requested_wait(headers: web.Headers, now: Moment) -> Duration? {
-  dates = possible_values(headers, "date").filter_map(value => time.parse_http(value, now))
-  server_now = dates.first() else now
-  values = possible_values(headers, "retry-after")
-  values.filter_map(value => time.parse_retry_after(value, server_now, limit: forever)).max()
-}
-
-// A gateway may add a header of its own, or join two with a comma. A date can have a comma too, so
-// this gives each piece both alone and with the next, for the caller to keep those that it can
-// read.
-fn possible_values(headers: web.Headers, name: Str) -> List<Text> {
-  var values = List<Text>()
-  for header in headers.all(name) {
-    pieces = header.split(',').list()
-    for index, piece in pieces {
-      values.push(piece.trim())
-      if pieces.get(index + 1) is some(next) { values.push("{piece},{next}".trim()) }
-    }
-  }
-
-  values
-}
-
 // These two tables are for a response with no answer. A 409 means that an earlier request with the
 // same key is still being worked on.
-table status_of(code: u16, asks_for_wait: Bool) -> Status {
-  429        | _    => :busy
-  503        | true => :busy
-  408 or 409 | _    => :failed
-  300..=499  | _    => :refused
-  _          | _    => :failed
+//
+// Being `busy` uses up no try. A 503 is only that if its headers are whole and ask for a wait. If
+// they break off, it has `failed` and uses up a try, though its wait is still kept.
+table status_of(code: u16, has_wait: Bool, may_have_missed_wait: Bool) -> Status {
+  429        | _    | _     => :busy
+  503        | true | false => :busy
+  408 or 409 | _    | _     => :failed
+  300..=499  | _    | _     => :refused
+  _          | _    | _     => :failed
 }
 
 // Only a final refusal can clear a key. After any other reply, an earlier request that timed out

@@ -1,3 +1,5 @@
+import time
+
 const query = Query { position: 3, text: `count where name = "Zoë"`, cost: 250 }
 
 fn reply_to(sent: web.SendResult) -> Reply {
@@ -55,15 +57,16 @@ test "only a final refusal that says so clears a key" {
 }
 
 test "a wait is read from any response, however long it is" {
-  expect reply_to(web.reply(each(200, 400, 429, 500), "", [("retry-after", "7")])).wait == 7s
-  expect reply_to(web.reply(429, "", [("retry-after", "864000")])).wait == 240h
-  expect reply_to(web.reply(429, "", [("retry-after", "soon")])).wait is none
+  expect reply_to(web.reply(each(200, 400, 429, 500), "", [("retry-after", "7")])).wait.retry_after
+    == 7s
+  expect reply_to(web.reply(429, "", [("retry-after", "864000")])).wait.retry_after == 240h
+  expect reply_to(web.reply(429, "", [("retry-after", "soon")])).wait.retry_after is none
   expect reply_to(web.reply(503, "", [("retry-after", "7")])).status is :busy
 }
 
 test "a gateway's short wait doesn't hide the server's long one" {
   headers = [("retry-after", "1"), ("retry-after", "90")]
-  expect reply_to(web.reply(429, "", headers)).wait == 90s
+  expect reply_to(web.reply(429, "", headers)).wait.retry_after == 90s
 }
 
 test "waits that a gateway has joined count as separate headers" {
@@ -74,7 +77,7 @@ test "waits that a gateway has joined count as separate headers" {
     ("Sunday, 06-Nov-94 08:50:07 GMT, Sun Nov  6 08:50:17 1994, 5", 40s),
   )
   headers = [("date", "Sun, 06 Nov 1994 08:49:37 GMT"), ("retry-after", joined)]
-  expect reply_to(web.reply(429, "", headers)).wait == wait
+  expect reply_to(web.reply(429, "", headers)).wait.retry_after == wait
 }
 
 test "a wait until a date is measured by the server's clock" {
@@ -82,7 +85,7 @@ test "a wait until a date is measured by the server's clock" {
     ("date", "Sun, 06 Nov 1994 08:49:37 GMT"),
     ("retry-after", "Sun, 06 Nov 1994 08:50:07 GMT"),
   ]
-  expect reply_to(web.reply(429, "", headers)).wait == 30s
+  expect reply_to(web.reply(429, "", headers)).wait.retry_after == 30s
 }
 
 test "the server's clock is the first that a joined Date header gives" {
@@ -90,12 +93,12 @@ test "the server's clock is the first that a joined Date header gives" {
     ("date", "Sun, 06 Nov 1994 08:49:37 GMT, Sun, 06 Nov 1994 08:49:47 GMT"),
     ("retry-after", "Sun, 06 Nov 1994 08:50:07 GMT"),
   ]
-  expect reply_to(web.reply(429, "", headers)).wait == 30s
+  expect reply_to(web.reply(429, "", headers)).wait.retry_after == 30s
 }
 
 test "a wait until a date is measured by this machine's clock if the server gives no time" {
   until = time.format_http(Clock.now() + 30s)
-  expect reply_to(web.reply(429, "", [("retry-after", until)])).wait is some(wait)
+  expect reply_to(web.reply(429, "", [("retry-after", until)])).wait.retry_after is some(wait)
     and 29s <= wait <= 30s
 }
 
@@ -116,5 +119,5 @@ test "a response's wait is the longest that it asks for, in any form" (drawn: Li
   }
 
   response = web.reply(429, "", headers.map(((name, value)) => (name[..], value[..])))
-  expect reply_to(response).wait == waits.max()
+  expect reply_to(response).wait.retry_after == waits.max()
 }

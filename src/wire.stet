@@ -17,7 +17,7 @@ pub TappedClient is Http {
     var tap = Tap {}
     sent = with Net = edit tap, Http = client.new_pool(quiet: true) { Http.send(url, via, request) }
     match take sent {
-      :ok(:response(response)) => :ok(:response(with_headers(response, tap.received)))
+      :ok(:response(response)) => :ok(:response(with_recovered_headers(response, tap.received)))
       other => other
     }
   }
@@ -27,19 +27,22 @@ pub TappedClient is Http {
   forward receive, send_message, unsent_bytes, wait_until_sent
 }
 
-fn with_headers(take response: web.Response, received: [u8]) -> web.Response {
+// A provider of `Http` can return nothing but a `web.Response`, so broken headers are noted in its
+// `end`. That field is free: the usual client leaves it `complete` for a `status_only` request.
+const headers_broke_off: web.BodyEnd = :broke_off(:bad_headers)
+
+// Whether the response's headers arrived to their end. If they broke off, a `TappedClient` gives
+// the lines that came before the break.
+pub fn has_all_headers(response: web.Response) -> Bool { response.end != headers_broke_off }
+
+fn with_recovered_headers(take response: web.Response, received: [u8]) -> web.Response {
   // Headers that the usual client has read include at least the status line.
   if not response.headers.head.is_empty() { return response }
 
   head = read_head(received)
   response.headers = head.headers
-  if not head.is_whole { response.end = :broke_off(:bad_headers) }
+  if not head.is_whole { response.end = headers_broke_off }
   response
-}
-
-// If not, a response from a `TappedClient` has just the headers that arrived whole.
-pub fn has_all_headers(response: web.Response) -> Bool {
-  response.end is not :broke_off(:bad_headers)
 }
 
 // `received` is the start of what has been read, after any TLS is undone.
@@ -72,14 +75,21 @@ Tap is Net {
 
 data Head { headers: web.Headers, is_whole: Bool }
 
-// Passes over any 1xx response, and any line that's unfinished or isn't a header.
+// A 1xx response is only a notice, and the final response comes after it.
+fn is_final_status_line(line: Str) -> Bool {
+  if not line.starts_with("HTTP/") { return false }
+  code = line.words().get(1) else return false
+  not code.starts_with("1")
+}
+
+// Reads the final response's headers, and passes over any line that's unfinished or isn't a header.
 fn read_head(received: [u8]) -> Head {
   text = received.cut_last('\n').0.utf8_lossy()
   var fields = List<(Str, Text)>(), is_final = false, is_whole = false
   for whole_line in text.split('\n') {
     line = whole_line.trim_suffix("\r")
     if not is_final {
-      is_final = line.starts_with("HTTP/") and line.words().get(1)?.starts_with("1") == false
+      is_final = is_final_status_line(line)
     } else if line.is_empty() {
       is_whole = true
       break
