@@ -5,6 +5,7 @@ import system { FakeDisk }
 import test_peers { with_peers }
 import time
 import web
+import ./waits { RetryAfter, longest_of }
 import ./wire
 
 with fake_net, Http = wire.TappedClient {}, Fs, Disk, FileInfo, FileControl = FakeDisk.new()
@@ -204,31 +205,17 @@ test "no wait is lost, whatever the status and however much of the body comes" (
   expect next_at_ms - run.arrivals[0].at_ms >= seconds * 1000
 }
 
-type Wait = after(Seconds) | until(Seconds)
-type Header = retry_after(Wait, joined: List<Wait>) | bad_framing(u8) | junk
+type Header = retry_after(RetryAfter, joined: List<RetryAfter>) | bad_framing(u8) | junk
 
 const server_now = Moment.epoch() + 1000h
 
-fn Wait.text(self) -> Text {
-  match self {
-    :after(seconds) => "{seconds}"
-    :until(seconds) => time.format_http(server_now + 1s * seconds)
-  }
-}
-
-fn Wait.ms(self) -> Int {
-  match self {
-    :after(seconds) | :until(seconds) => seconds * 1000
-  }
-}
-
-fn Header.waits(self) -> List<Wait> {
+fn Header.waits(self) -> List<RetryAfter> {
   if self is :retry_after(first, joined) { [first] + joined } else { [] }
 }
 
 fn Header.text(self) -> Text {
   match self {
-    :retry_after(_, _) => "Retry-After: {@waits().map(wait => wait.text()).join(", ")}"
+    :retry_after(_, _) => "Retry-After: {@waits().map(wait => wait.text(server_now)).join(", ")}"
     :bad_framing(choice) => bad_framings[Int(choice) % bad_framings.size]
     :junk => "not a header"
   }
@@ -248,7 +235,7 @@ test "no wait that arrives is lost, and a busy reply that breaks off gets a wind
   sent = if has_bare_lfs { response.replace("\r", "") } else { response }
   run = play(queue_costing([1]), [:break_off(sent, :close)], Limits { ..usual, timeout: 500ms })
 
-  asked_ms = headers.flat_map(header => header.waits()).map(wait => wait.ms()).max()
+  asked_ms = longest_of(headers.flat_map(header => header.waits()))?.ms()
   may_have_missed = breaks_off and status is 429 | 503
   gets_window = may_have_missed or (status == 429 and asked_ms is none)
   least_ms = max(asked_ms else 0, if gets_window { 60_000 } else { 1000 })

@@ -1,4 +1,5 @@
 import time
+import ./waits { RetryAfter, longest_of }
 
 const query = Query { position: 3, text: `count where name = "Zoë"`, cost: 250 }
 
@@ -102,22 +103,11 @@ test "a wait until a date is measured by this machine's clock if the server give
     and 29s <= wait <= 30s
 }
 
-type WaitHeader = after(seconds: u16) | until(seconds: u16) | unreadable
-
-test "a response's wait is the longest that it asks for, in any form" (drawn: List<WaitHeader>) {
+test "a response's wait is the longest that it asks for, in any form" (values: List<RetryAfter>) {
   now = Clock.now()
-  var headers: List<(Text, Text)> = [("date", time.format_http(now))], waits = List<Duration>()
-  for header in drawn {
-    value = match header {
-      :after(seconds) => "{seconds}"
-      :until(seconds) => time.format_http(now + 1s * seconds)
-      :unreadable => "soon"
-    }
-
-    headers.push(("retry-after", value))
-    if header is :after(seconds) | :until(seconds) { waits.push(1s * seconds) }
-  }
+  var headers: List<(Text, Text)> = [("date", time.format_http(now))]
+  for value in values { headers.push(("retry-after", value.text(now))) }
 
   response = web.reply(429, "", headers.map(((name, value)) => (name[..], value[..])))
-  expect reply_to(response).wait.retry_after == waits.max()
+  expect reply_to(response).wait.retry_after == longest_of(values)
 }
