@@ -1,36 +1,9 @@
-// The ledger on disk: a line of JSON before each request, and another once it has ended. Between
-// requests, a line may say that a query reuses an answer, which server the ledger belongs to from
-// then on, or that the waits so far are forgotten.
-import format { Flat }
+// The ledger's file: opening it, and adding to it. entry.stet has its format.
 import io
-import json { Json }
-import time
 import ./address { Address }
+import ./entry { Damaged, Ending, Entry, Request, line_for, read_entries, without_unfinished_entry }
 import ./ledger { Answer, Ledger, Outcome }
-import ./queries { Position, Query }
-
-pub type Entry =
-  | sent(Request)
-  | ended(Ending)
-  | server(Address)
-  | forgot_waits(at: Moment)
-  | reused(Reuse)
-
-pub Entry is Json { is_saved = true }
-
-// `timeout` is how long the request may take to reach the server. Older ledgers don't have it.
-pub data Request { query: Flat<Query>, timeout: time.Milliseconds = 0s }
-
-pub Request is Json { timeout as "timeout_ms" }
-
-// For `grace` after `at`, the request may still reach the server. `wait` is what the server asked
-// for.
-pub data Ending { outcome: Outcome, at: Moment, grace: time.Milliseconds, wait: time.Milliseconds }
-
-pub Ending is Json { grace as "grace_ms", wait as "wait_ms" }
-
-// The query takes the answer that was bought at the position `source`.
-pub data Reuse { query: Flat<Query>, source: Position }
+import ./queries { Query }
 
 // What earlier runs did. `cut_off` is the request that the last of them stopped during, if any.
 // `endings` leaves out the tries that sent nothing.
@@ -42,8 +15,6 @@ pub data History {
   cut_off: Request? = none,
   address: Address? = none,
 }
-
-pub data Damaged { line_number: Int }
 
 // Other runs are kept out for as long as this is open. `entries` has those that were read from the
 // file, and those that have been saved since.
@@ -64,18 +35,16 @@ pub fn Journal.save(edit self, entry: Entry) {
   @entries = proof_only(@entries + [entry])
 }
 
-fn line_for(entry: Entry) -> Text { "{json.encode(entry)}\n" }
-
 fn path_in(folder: Path) -> Path { "{folder}/ledger.jsonl" }
 
 // Creates the folder if it's missing. Fails with `busy` if another run has it open.
 pub fn open(folder: Path) -> (Journal, History) {
-  // The history is that of every entry in the file, and only a torn end is cut off.
+  // The history is that of every entry in the file, and only an unfinished one is cut off.
   claim if succeeds { result.1.is_of(result.0.entries) }
   claim if succeeds {
     any io.File.read_all(_, _) returned contents {
-      result.0.log.size == without_torn_end(contents).size
-        and read_entries(without_torn_end(contents)) == result.0.entries
+      result.0.log.size == without_unfinished_entry(contents).size
+        and read_entries(without_unfinished_entry(contents)) == result.0.entries
     }
   }
 
@@ -96,7 +65,7 @@ pub fn open(folder: Path) -> (Journal, History) {
   io.make_folders(folder)
   var log = io.open_appender(path_in(folder), wait: 0s)
   contents = log.file.read_all()
-  whole = without_torn_end(contents)
+  whole = without_unfinished_entry(contents)
   entries = read_entries(whole)
   history = replay(entries)
 
@@ -114,7 +83,7 @@ pub fn open(folder: Path) -> (Journal, History) {
 pub fn peek(folder: Path) -> History? {
   claim if succeeds and result is some(history) {
     any io.File.read_all(_, _) returned contents {
-      history.is_of(read_entries(without_torn_end(contents)))
+      history.is_of(read_entries(without_unfinished_entry(contents)))
     }
   }
 
@@ -131,84 +100,7 @@ pub fn peek(folder: Path) -> History? {
 
   // Reading a pipe would wait for its writer.
   if file.stat().kind is not :file | :folder { fail file.error(:not_file) }
-  replay(read_entries(without_torn_end(file.read_all())))
-}
-
-// Each line is synced before the next is written, so a crash can tear only the last. Nothing was
-// sent or printed on the strength of that line, so it's safe to drop. Any other end is left to be
-// refused as damage, since it can't show how many entries it has replaced.
-fn without_torn_end(contents: [u8]) -> [u8] {
-  // All that's lost is a last line with no line end. Nor has it a CR, a zero or any other
-  // control character, which could stand for more entries.
-  claim contents.starts_with(result)
-  claim result == contents or result.is_empty() or result.last() == '\n'
-  claim every at in result.size..contents.size { contents[at] >= ' ' }
-
-  last_start = if contents.find_last('\n') is some(at) { at + 1 } else { 0 }
-  if is_unfinished_entry(contents[last_start..]) { contents[..last_start] } else { contents }
-}
-
-// Every line that this build or an earlier one writes. `#` stands for a number, `@` for a time, `~`
-// for a case's name and `$` for any text.
-const line_forms: List<Text> = [
-  `{"sent":{"position":#,"text":"$","cost":#,"timeout_ms":#}}`,
-  `{"sent":{"position":#,"text":"$","cost":#}}`,
-  `{"ended":{"outcome":{"answered":"$"},"at":"@","grace_ms":#,"wait_ms":#}}`,
-  `{"ended":{"outcome":"~","at":"@","grace_ms":#,"wait_ms":#}}`,
-  `{"server":"$"}`,
-  `{"forgot_waits":"@"}`,
-  `{"reused":{"position":#,"text":"$","cost":#,"source":#}}`,
-]
-
-const number_bytes = ascii_set("0123456789-.")
-const time_bytes = ascii_set("0123456789-.+:TZ")
-const name_bytes = ascii_set_where(c => c is 'a'..='z' | '_')
-
-fn is_unfinished_entry(line: [u8]) -> Bool {
-  line.all(byte => byte >= ' ')
-    and line.trim_partial_char().utf8() is not none
-    and line_forms.any(form => is_start_of(form, line))
-}
-
-fn is_start_of(form: Str, line: [u8]) -> Bool {
-  var at = 0
-  for mark in form.bytes {
-    if at == line.size { break }
-
-    at = match mark {
-      '#' => line.skip(at, number_bytes)
-      '@' => line.skip(at, time_bytes)
-      '~' => line.skip(at, name_bytes)
-      '$' => end_of_text(line, at)
-      else => if line[at] == mark { at + 1 } else { return false }
-    }
-  }
-
-  at == line.size
-}
-
-// Where the quote that closes a JSON string is, or else the line's end.
-fn end_of_text(line: [u8], from: Size) -> Size {
-  var is_escaped = false
-  for at in from..line.size {
-    if line[at] == '"' and not is_escaped { return at }
-    is_escaped = line[at] == '\\' and not is_escaped
-  }
-
-  line.size
-}
-
-fn read_entries(contents: [u8]) -> List<Entry> {
-  var entries = List<Entry>(), rest = contents
-  while not rest.is_empty() {
-    damaged = Damaged { line_number: entries.size + 1 }
-    (line, some(later)) = rest.cut('\n') else fail damaged
-    entry = json.decode<Entry>(line) catch json.Error(_) { fail damaged }
-    entries.push(entry)
-    rest = later
-  }
-
-  entries
+  replay(read_entries(without_unfinished_entry(file.read_all())))
 }
 
 // Puts each request and each reuse through the ledger again, as the run that saved it did.
@@ -265,8 +157,8 @@ pub fn replay(entries: [Entry]) -> History {
 
 // ## What the entries show, in terms that owe nothing to the ledger's own methods
 
-pub spec fn Entry.sends(self, query: Query) -> Bool {
-  self is :sent(request) and request.query.value == query
+spec fn sends(entry: Entry, query: Query) -> Bool {
+  entry is :sent(request) and request.query.value == query
 }
 
 // Each request whose ending has an answer, and each reuse of one, in order.
@@ -289,14 +181,14 @@ pub spec fn answers_in(entries: [Entry]) -> [Answer] {
 pub spec fn is_in_doubt(entries: [Entry], query: Query) -> Bool {
   last = entries.last() else return false
   earlier = entries[..entries.size - 1]
-  if earlier.last() is some(previous) and previous.sends(query) and last is :ended(ending) {
+  if earlier.last() is some(previous) and sends(previous, query) and last is :ended(ending) {
     match ending.outcome {
       :answered(_) | :never_charged => false
       :had_no_effect | :not_sent => is_in_doubt(entries[..entries.size - 2], query)
       :maybe_charged => true
     }
   } else {
-    last.sends(query) or is_in_doubt(earlier, query)
+    sends(last, query) or is_in_doubt(earlier, query)
   }
 }
 
@@ -343,11 +235,11 @@ pub spec fn History.is_of(self, entries: [Entry]) -> Bool {
 // No spending is forgotten. Once a request may have been charged, its query is answered or in doubt
 // for good, unless the server says later that it has no charge.
 pub proof fn a_charge_is_never_forgotten(entries: [Entry], index: Int, query: Query) {
-  require 0 <= index < entries.size and entries[index].sends(query)
+  require 0 <= index < entries.size and sends(entries[index], query)
   require entries.get(index + 1)
     is not some(:ended(Ending { outcome: :had_no_effect | :not_sent, .. }))
   require every later in index + 1..entries.size {
-    not entries[later - 1].sends(query)
+    not sends(entries[later - 1], query)
       or entries[later] is not :ended(Ending { outcome: :never_charged, .. })
   }
 

@@ -1,4 +1,6 @@
+import format { Flat }
 import system { FakeDisk }
+import ./entry { Reuse }
 
 with Fs, Disk, FileInfo, FileControl = FakeDisk.new()
 
@@ -88,19 +90,9 @@ test "a ledger is read back however much it has spent" {
   expect history.ledger.spent == most
 }
 
-test "a torn last line is cut off" {
+test "an unfinished entry is cut off" {
   expect history_of("{sent}\n{answered[..each(0..=answered.size)]}").cut_off == request
   expect io.read_text(path) == "{sent}\n"
-}
-
-test "any entry that's cut short is dropped" (entry: Entry) {
-  line = line_for(entry)
-  for size in 0..line.size { expect without_torn_end(line.bytes[..size]).is_empty() }
-}
-
-test "an entry may be cut inside a character or an escape, or be an older ledger's" {
-  line = `{"sent":{"position":1,"text":"Zoë 😀 \"a\" \u0001 \\","cost":30}}`
-  expect without_torn_end(line.bytes[..each(0..=line.size)]).is_empty()
 }
 
 test "a last line that has zeros, or is cut short and then ended, is damage" {
@@ -177,7 +169,7 @@ test "a ledger that's open can't be opened again" {
   expect open("book") fails io.Error { reason: :busy, .. }
 }
 
-test "a peek finds what opening would, and leaves a torn last line where it is" {
+test "a peek finds what opening would, and leaves an unfinished entry where it is" {
   last = "{answered}\n"
   contents = "{server}\n{sent}\n{last[..each(0..=last.size)]}"
   io.make_folders("book")
@@ -198,11 +190,6 @@ test "a ledger that's open can be peeked at" {
   var (journal, _) = open("book")
   journal.save(:sent(request))
   expect peek("book")?.cut_off == request
-}
-
-test "any entries read back as they were written" (entries: List<Entry>) {
-  contents = entries.map(entry => line_for(entry)).join("")
-  expect read_entries(without_torn_end(contents)) == entries
 }
 
 // ## Any damage

@@ -5,6 +5,7 @@ import cli
 import io
 import settings
 import system
+import ./entry { Damaged }
 import ./journal { History }
 import ./ledger { Ledger }
 import ./pacer
@@ -74,12 +75,12 @@ fn read_queue(path: Path) -> List<Query> {
   }
 }
 
-fn load_ledger<T>(load: fn() -> T fails io.Error | journal.Damaged) -> T {
+fn load_ledger<T>(load: fn() -> T fails io.Error | Damaged) -> T {
   load() catch e {
     fail cannot_start(match e {
       io.Error { reason: :busy, .. } => "another run is using the ledger"
       io.Error(cause) => "can't open the ledger: {cause}"
-      journal.Damaged(damage) => "the ledger is damaged at line {damage.line_number}"
+      Damaged(damage) => "the ledger is damaged at line {damage.line_number}"
     })
   }
 }

@@ -76,16 +76,16 @@ test "a ledger that has turned to zeros, or whose LFs are CRs, is refused and le
 test "a run says when it drops an unfinished entry, even if it's then refused" {
   with_queries("60 a\r\r\n", () => {
     whole = offline_server_line + request_lines(1, "a", 60, `{"answered":"41.5"}`)
-    torn = whole + `{"sent":{"position":2,"text":"`
+    unfinished = whole + `{"sent":{"position":2,"text":"`
     stdout = report.header + "1,a,60,41.5,60\n"
     summary = "paced: answered 1 of 1, and spent 60 of 100 micro-units\n"
 
-    write_file(ledger_path, torn)
+    write_file(ledger_path, unfinished)
     expect offline.run() == CommandResult { stdout, stderr: dropped_entry + summary }
     expect read_file(ledger_path) == whole
     expect offline.run() == CommandResult { stdout, stderr: summary }
 
-    write_file(ledger_path, torn)
+    write_file(ledger_path, unfinished)
     refused = usual.run()
     expect refused.exit_code == 2 and refused.stderr.starts_with(dropped_entry)
   })

@@ -217,11 +217,11 @@ test "a plan refuses what a run refuses, in the same words" {
   })
 }
 
-test "a read-only ledger will do for a plan, and its torn last line stays" {
+test "a read-only ledger will do for a plan, and its unfinished entry stays" {
   with_used_ledger(() => {
     whole = Command { ..plan_at_real, budget: 72 }.run()
-    torn = used_ledger.join("\n") + "\n" + `{"sent":{"posi`
-    write_file(ledger_path, torn)
+    unfinished = used_ledger.join("\n") + "\n" + `{"sent":{"posi`
+    write_file(ledger_path, unfinished)
     main_host().run_function(() => {
       {
         file_details.chmod(ledger_path, 0o444)
@@ -231,7 +231,8 @@ test "a read-only ledger will do for a plan, and its torn last line stays" {
       }
     })
 
-    expect Command { ..plan_at_real, budget: 72 }.run() == whole and read_file(ledger_path) == torn
+    expect Command { ..plan_at_real, budget: 72 }.run() == whole
+      and read_file(ledger_path) == unfinished
     expect Command { ..plan_at_real, plan: false }.run().stderr.contains("access is denied")
   })
 }

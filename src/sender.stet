@@ -3,10 +3,8 @@
 import backoff
 import format { Flat }
 import tasks
-import ./journal {
-  Ending, Entry, History, Journal, Request, Reuse, address_in, endings_in, forgotten_in,
-  is_in_doubt, shows,
-}
+import ./entry { Ending, Entry, Request, Reuse }
+import ./journal { History, Journal, address_in, endings_in, forgotten_in, is_in_doubt, shows }
 import ./ledger { Ledger }
 import ./pacer { MaxRequests, Pacer, WindowLength }
 import ./queries { Micros, Position, Query }

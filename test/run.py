@@ -199,18 +199,18 @@ def test_long_file_of_repeats():
 
 def test_long_end_of_a_ledger():
     queries = [(10, "count")]
-    arguments = command("torn", queries, "--budget 10 --limit 10 --window 1s")
-    assert check_run(arguments, 0, queries).startswith("paced: starting a new ledger in torn\n")
-    ledger = pathlib.Path("torn/ledger.jsonl")
+    arguments = command("unfinished", queries, "--budget 10 --limit 10 --window 1s")
+    assert check_run(arguments, 0, queries).startswith("paced: starting a new ledger in unfinished\n")
+    ledger = pathlib.Path("unfinished/ledger.jsonl")
     whole = ledger.read_bytes()
-    torn = whole + b'{"sent":{"position":2,"text":"' + b"x" * 50_000_000
+    unfinished = whole + b'{"sent":{"position":2,"text":"' + b"x" * 50_000_000
 
-    ledger.write_bytes(torn + b"\0")
+    ledger.write_bytes(unfinished + b"\0")
     refused = subprocess.run(arguments, capture_output=True, text=True, timeout=60)
     assert refused.returncode == 2 and "line 4" in refused.stderr, refused
-    assert ledger.read_bytes() == torn + b"\0"
+    assert ledger.read_bytes() == unfinished + b"\0"
 
-    ledger.write_bytes(torn)
+    ledger.write_bytes(unfinished)
     assert "dropped an unfinished entry" in check_run(arguments, 0, queries)
     assert ledger.read_bytes() == whole
 
