@@ -1,6 +1,9 @@
 import format { Flat }
 import system { FakeDisk }
-import ./entry { Reuse }
+import ./address { Address }
+import ./entry { Damaged, Ending, Request, Reuse }
+import ./ledger
+import ./queries { Query }
 
 with Fs, Disk, FileInfo, FileControl = FakeDisk.new()
 
@@ -38,7 +41,7 @@ test "what one run saves, the next one reads" {
   expect io.read_text(path) == "{sent}\n{answered}\n"
   (_, history) = open("book")
   expect history.ledger.answers == [ledger.Answer { query, value: "4.5" }]
-  expect history.endings == [ending] and history.cut_off is none
+  expect history.request_endings == [ending] and history.cut_off is none
 }
 
 test "a request with no ending may have been charged" {
@@ -62,7 +65,7 @@ test "forgetting covers the waits before it, and loses no request" {
   forgot = `{"forgot_waits":"1970-01-01T00:00:01.000Z"}`
   busy = answered.replace(`{"answered":"4.5"}`, `"had_no_effect"`)
   history = history_of("{sent}\n{busy}\n{forgot}\n{sent}\n{answered}\n")
-  expect history.forgotten == 1 and history.endings.size == 2 and history.ledger.spent == 30
+  expect history.forgotten == 1 and history.request_endings.size == 2 and history.ledger.spent == 30
   expect history_of("{sent}\n{forgot}\n") fails Damaged { line_number: 2 }
 }
 
@@ -81,7 +84,7 @@ test "a reused answer is read back, and isn't a request" {
 
   (_, history) = open("book")
   expect history.ledger.answers[1] == ledger.Answer { query: repeat, value: "4.5", source: 1 }
-  expect history.ledger.spent == 30 and history.endings.size == 1
+  expect history.ledger.spent == 30 and history.request_endings.size == 1
 }
 
 test "a ledger is read back however much it has spent" {

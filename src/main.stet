@@ -6,7 +6,8 @@ import io
 import settings
 import system
 import ./entry { Damaged }
-import ./journal { History }
+import ./history { History }
+import ./journal
 import ./ledger { Ledger }
 import ./pacer
 import ./plan

@@ -4,7 +4,11 @@ import backoff
 import format { Flat }
 import tasks
 import ./entry { Ending, Entry, Request, Reuse }
-import ./journal { History, Journal, address_in, endings_in, forgotten_in, is_in_doubt, shows }
+import ./history { History }
+import ./history_spec {
+  address_in, forgotten_in, is_history_of, is_in_doubt, request_endings_in, shows,
+}
+import ./journal { Journal }
 import ./ledger { Ledger }
 import ./pacer { MaxRequests, Pacer, WindowLength }
 import ./queries { Micros, Position, Query }
@@ -64,7 +68,7 @@ pub fn Sender.new(
   history: History,
   forget_wait: Bool = false,
 ) -> Sender {
-  proved require history.is_of(journal.entries), server.timeout() == limits.timeout
+  proved require is_history_of(history, journal.entries), server.timeout() == limits.timeout
   claim if succeeds {
     result.limits == limits and result.server.address == old server.address
   }
@@ -95,12 +99,12 @@ pub fn Sender.new(
     any Clock.now() returned wall_now {
       any Clock.monotonic() returned now {
         saved = result.journal.entries
-        carries_over(result.pacer, endings_in(saved), forgotten_in(saved), wall_now, now)
+        carries_over(result.pacer, request_endings_in(saved), forgotten_in(saved), wall_now, now)
       }
     }
   }
 
-  var endings = history.endings, forgotten = history.forgotten
+  var endings = history.request_endings, forgotten = history.forgotten
   if history.cut_off is some(request) {
     ending = cut_off_ending(request, limits.timeout, Clock.now())
     journal.save(:ended(ending))
@@ -186,7 +190,7 @@ pub fn seconds_to_send(
 ) -> i128 {
   if count == 0 { return 0 }
 
-  var endings = history.endings
+  var endings = history.request_endings
   if history.cut_off is some(request) {
     endings.push(cut_off_ending(request, limits.timeout, wall_now))
   }

@@ -313,7 +313,9 @@ fn ended(ago: Duration, grace: Duration = 0s, wait: Duration = 0s) -> Ending {
   Ending { outcome: :had_no_effect, at: wall_now - ago, grace, wait }
 }
 
-fn history_of(endings: [Ending]) -> History { History { ledger: Ledger.new(), endings } }
+fn history_of(endings: [Ending]) -> History {
+  History { ledger: Ledger.new(), request_endings: endings }
+}
 
 fn seconds_for(count: Size, history: History, limits: Limits = usual) -> i128 {
   seconds_to_send(count, limits, history, false, wall_now)
