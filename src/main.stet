@@ -5,10 +5,12 @@ import cli
 import io
 import settings
 import system
+import ./carryover
 import ./entry { Damaged }
 import ./history { History }
 import ./journal
 import ./ledger { Ledger }
+import ./limits { Limits, Tries }
 import ./pacer
 import ./plan
 import ./queries { Query }
@@ -37,7 +39,7 @@ data Options {
   limit: pacer.MaxRequests,    // the most requests that the server allows in one window
   window: pacer.WindowLength,  // the length of the server's window, such as 60s
   timeout: Timeout = 10s,      // how long to wait for each reply
-  tries: sender.Tries = 5,     // stop when a query has failed this many times
+  tries: Tries = 5,            // stop when a query has failed this many times
   moved: Bool,                 // this is the ledger's own server, at a new address
   forget_wait: Bool,           // drop every wait that the server asked of earlier runs
   reuse: Bool,                 // take an earlier answer to the same text and cost, for nothing
@@ -92,8 +94,8 @@ fn Options.remote(self) -> Server {
   server.at(url, @timeout) catch e { fail cannot_start("--server: {e}") }
 }
 
-fn Options.limits(self) -> sender.Limits {
-  sender.Limits {
+fn Options.limits(self) -> Limits {
+  Limits {
     budget: @budget,
     max_requests: @limit,
     window: @window,
@@ -255,9 +257,9 @@ fn show_plan(options: Options) -> u8 {
   check_history(history, options, remote, queue)
 
   planned = plan.of(history.ledger, queue, options.budget, options.reuse)
-  sends = planned.send_count()
-  seconds =
-    sender.seconds_to_send(sends, options.limits(), history, options.forget_wait, Clock.now())
+  now = Clock.now()
+  earlier = carryover.of(history, options.limits(), options.forget_wait, now)
+  seconds = earlier.seconds_to_send(planned.send_count(), now)
   var exit_code: u8 = if planned.stops_at_budget() { Ending.over_budget.exit_code } else { 0 }
 
   io.write_stdout(report.plan_header + report.plan_rows(planned)) catch e {

@@ -1,8 +1,11 @@
 // Takes a query through its tries: reserve the cost, wait for a turn, write it down, send, settle.
 // Or gives it an earlier query's answer, which only has to be written down.
+part resume
+
 import backoff
 import format { Flat }
 import tasks
+import ./carryover
 import ./entry { Ending, Entry, Request, Reuse }
 import ./history { History }
 import ./history_spec {
@@ -10,24 +13,15 @@ import ./history_spec {
 }
 import ./journal { Journal }
 import ./ledger { Ledger }
-import ./pacer { MaxRequests, Pacer, WindowLength }
-import ./queries { Micros, Position, Query }
+import ./limits { Limits }
+import ./pacer { Pacer }
+import ./queries { Position, Query }
 import ./server { Reply, Server }
 import ./waits { wait_after, wait_owed }
 
 const first_retry_delay = 1s
 const longest_retry_delay = 1m
 const shortest_wait_to_mention = 10s
-
-pub type Tries = Int where it >= 1
-
-pub data Limits {
-  budget: Micros,
-  max_requests: MaxRequests,
-  window: WindowLength,
-  timeout: Duration,
-  tries: Tries,
-}
 
 // Why a query has no answer. A Text is the last reply's reason.
 pub type Stop = over_budget | refused(Text) | out_of_tries(Text)
@@ -59,160 +53,6 @@ pub type Sender {
       and @journal.entries.size >= old @journal.entries.size
       and @journal.entries[..old @journal.entries.size] == old @journal.entries
   }
-
-// Carries on from where earlier runs stopped, and leaves the ledger belonging to this server.
-pub fn Sender.new(
-  take server: Server,
-  limits: Limits,
-  take journal: Journal,
-  history: History,
-  forget_wait: Bool = false,
-) -> Sender {
-  proved require is_history_of(history, journal.entries), server.timeout() == limits.timeout
-  claim if succeeds {
-    result.limits == limits and result.server.address == old server.address
-  }
-
-  // What's spent and held stays as it was, and a wait is only forgotten if the caller says so.
-  spec found = old journal.entries
-  claim if succeeds { result.ledger == history.ledger }
-  claim before Journal.save(_, entry) { forget_wait or entry is not :forgot_waits(_) }
-  claim if succeeds and not forget_wait {
-    forgotten_in(result.journal.entries) == forgotten_in(found)
-  }
-
-  // No entry is lost, and no request is added. One that was cut off is saved as one that may be
-  // charged, and has a whole timeout left: its own or this run's, whichever is longer.
-  claim if succeeds {
-    if found.last() is some(:sent(request)) {
-      any Clock.now() returned at {
-        grace = max(request.timeout, limits.timeout)
-        ending = Ending { outcome: :maybe_charged, at, grace, wait: 0s }
-        adds_no_request(result.journal.entries, found + [:ended(ending)])
-      }
-    } else {
-      adds_no_request(result.journal.entries, found)
-    }
-  }
-
-  claim if succeeds {
-    any Clock.now() returned wall_now {
-      any Clock.monotonic() returned now {
-        saved = result.journal.entries
-        carries_over(result.pacer, request_endings_in(saved), forgotten_in(saved), wall_now, now)
-      }
-    }
-  }
-
-  var endings = history.request_endings, forgotten = history.forgotten
-  if history.cut_off is some(request) {
-    ending = cut_off_ending(request, limits.timeout, Clock.now())
-    journal.save(:ended(ending))
-    endings.push(ending)
-  }
-
-  if history.address != server.address { journal.save(:server(server.address)) }
-
-  at = Clock.now()
-  if forget_wait and endings[forgotten..].any(ending => age_of(ending, at) < ending.wait) {
-    journal.save(:forgot_waits(at))
-    forgotten = endings.size
-  }
-
-  pacer = resumed_pacer(limits, endings, forgotten, Clock.now(), Clock.monotonic())
-  Sender { ledger: history.ledger, journal, pacer, server, limits }
-}
-
-fn cut_off_ending(request: Request, timeout: Duration, at: Moment) -> Ending {
-  Ending { outcome: :maybe_charged, at, grace: max(request.timeout, timeout), wait: 0s }
-}
-
-// The entries are the earlier ones, and then only changes of address and forgotten waits.
-spec fn adds_no_request(entries: [Entry], earlier: [Entry]) -> Bool {
-  entries.size >= earlier.size
-    and entries[..earlier.size] == earlier
-    and every index in earlier.size..entries.size {
-      entries[index] is :server(_) | :forgot_waits(_)
-    }
-}
-
-// A saved time is in the future if the clock was set back.
-fn age_of(ending: Ending, wall_now: Moment) -> Duration { max(wall_now - ending.at, 0s) }
-
-// The pacer counts the latest requests, as many as a window can hold, and keeps to those of their
-// waits that aren't forgotten. `wall_now` and `now` are one time on the two clocks.
-spec fn carries_over(
-  pacer: Pacer,
-  endings: [Ending],
-  forgotten: Int,
-  wall_now: Moment,
-  now: MonotonicTime,
-) -> Bool {
-  first = max(endings.size - pacer.limit.n, 0)
-  latest = endings[first..]
-  pacer.ends.size == latest.size and every index, ending in latest {
-    ended = now + (min(ending.at, wall_now) - wall_now)
-    ended + ending.grace <= pacer.ends[index] <= pacer.paused_until
-      and (first + index < forgotten or ended + ending.wait <= pacer.paused_until)
-  }
-}
-
-// The server doesn't forget earlier runs' requests, or the wait that it last asked for.
-fn resumed_pacer(
-  limits: Limits,
-  endings: [Ending],
-  forgotten: Size,
-  wall_now: Moment,
-  now: MonotonicTime,
-) -> Pacer {
-  claim result.limit.n == limits.max_requests and result.limit.per == limits.window
-  claim carries_over(result, endings, forgotten, wall_now, now)
-
-  var pacer = Pacer.new(limits.max_requests, limits.window)
-  first = max(endings.size - limits.max_requests, 0)
-  for index, ending in endings[first..] {
-    ended = now - age_of(ending, wall_now)
-    wait = if first + index < forgotten { 0s } else { ending.wait }
-    pacer.count(ended + ending.grace, ended + wait)
-  }
-
-  pacer
-}
-
-// How soon a sender that started at `wall_now` could send the last of `count` requests, if each was
-// answered at once. That can be longer than a Duration, so it isn't found by running a pacer.
-pub fn seconds_to_send(
-  count: Size,
-  limits: Limits,
-  history: History,
-  forget_wait: Bool,
-  wall_now: Moment,
-) -> i128 {
-  if count == 0 { return 0 }
-
-  var endings = history.request_endings
-  if history.cut_off is some(request) {
-    endings.push(cut_off_ending(request, limits.timeout, wall_now))
-  }
-
-  // Requests go in rounds of `max_requests`, a window apart. The one that has the last request's
-  // place in the first round waits for every pause, and for this many endings to leave the window.
-  (later_rounds, place) = ((count - 1) / limits.max_requests, (count - 1) % limits.max_requests)
-  leaving = endings.size + place + 1 - limits.max_requests
-
-  window = limits.window.micros()
-  var first_round_micros = 0
-  for index in max(endings.size - limits.max_requests, 0)..endings.size {
-    ending = endings[index]
-    counted_for = ending.grace.micros() + if index < leaving { window } else { 0 }
-    wait = if forget_wait or index < history.forgotten { 0 } else { ending.wait.micros() }
-    left = max(counted_for, wait) - age_of(ending, wall_now).micros()
-    first_round_micros = max(first_round_micros, left)
-  }
-
-  micros = first_round_micros + i128(later_rounds) * window
-  micros.div_round(1s.micros(), :half_up) else never
-}
 
 // Gives the first unanswered query the answer that was bought at `source`. That's no request, so
 // neither the budget nor the pacer has a say.

@@ -5,6 +5,7 @@ import system { FakeDisk }
 import test_peers { with_peers }
 import time
 import web
+import ./queries { Micros }
 import ./waits { RetryAfter, longest_of }
 import ./wire
 
@@ -303,76 +304,4 @@ test "the rules hold whatever the server does" (costs: List<Cost>, drawn: List<(
       expect run.gap_ms(index - 1, index) >= seconds * 1000
     }
   }
-}
-
-// ## How long a run would take
-
-const wall_now = Moment.epoch() + 1000h
-
-fn ended(ago: Duration, grace: Duration = 0s, wait: Duration = 0s) -> Ending {
-  Ending { outcome: :had_no_effect, at: wall_now - ago, grace, wait }
-}
-
-fn history_of(endings: [Ending]) -> History {
-  History { ledger: Ledger.new(), request_endings: endings }
-}
-
-fn seconds_for(count: Size, history: History, limits: Limits = usual) -> i128 {
-  seconds_to_send(count, limits, history, false, wall_now)
-}
-
-test "the time is to the nearest second, and is 0 if there's nothing to send" {
-  expect seconds_for(1, history_of([ended(1ms, wait: 2500ms)])) == 2
-  expect seconds_for(1, history_of([ended(0ms, wait: 2500ms)])) == 3
-  expect seconds_for(0, history_of([ended(0ms, wait: 2500ms)])) == 0
-}
-
-test "a request that was cut off gets the longer timeout, and then counts toward the limit" {
-  (timeout, seconds) = each((2s, 5), (30s, 30))
-  request = Request { query: Flat(queue_costing([1])[0]), timeout }
-  history = History { ..history_of([]), cut_off: request }
-  expect seconds_for(99, history) == seconds and seconds_for(100, history) == seconds + 60
-}
-
-test "the time is exact, even if it's longer than any Duration" {
-  limits = Limits { ..usual, max_requests: 1, window: 8784h }
-  expect seconds_for(100_000, history_of([]), limits) == 99_999 * 31_622_400
-
-  longest = 1us * (1 << 60)
-  expect seconds_for(2, history_of([ended(0s, wait: longest)]), limits)
-    == 1_152_921_504_607 + 31_622_400
-}
-
-// Runs the real pacer, with each request answered at once.
-fn paced_time(count: Size, limits: Limits, endings: [Ending], forgotten: Size) -> Duration {
-  started = Clock.monotonic()
-  var pacer = resumed_pacer(limits, endings, forgotten, wall_now, started), now = started
-  for _ in 0..count {
-    while pacer.delay(now) is some(delay) { now += delay }
-    pacer.count(now, now)
-  }
-
-  now - started
-}
-
-// These are seconds. A negative age is one from before the clock was set back.
-data EarlierRequest { age: i8, grace: u8, wait: u8 }
-
-test "the time is what the pacer would take" (
-  earlier: List<EarlierRequest>,
-  count: u8,
-  forgotten: u8,
-  forget_wait: Bool,
-) {
-  endings = earlier.map(request => ended(1s * request.age, 1s * request.grace, 1s * request.wait))
-  history = History { ..history_of(endings), forgotten: min(Int(forgotten), endings.size) }
-  limits = Limits { ..usual, max_requests: each(1, 2, 5, 64, 70), window: 640s }
-  planned = 1s * Int(seconds_to_send(Int(count), limits, history, forget_wait, wall_now))
-  dropped_waits = if forget_wait { endings.size } else { history.forgotten }
-  paced = paced_time(Int(count), limits, endings, dropped_waits)
-
-  // With a limit of over 64, the pacer groups requests, which can add a 64th to each window.
-  windows = Int(count).ceil_div(limits.max_requests)
-  slack = if limits.max_requests > 64 { (limits.window / 64 + 1ms) * windows } else { 0s }
-  expect planned <= paced <= planned + slack
 }
