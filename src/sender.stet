@@ -12,7 +12,7 @@ import ./history_spec {
   address_in, forgotten_in, is_history_of, is_in_doubt, request_endings_in, shows,
 }
 import ./journal { Journal }
-import ./ledger { Ledger }
+import ./ledger { Answer, Ledger }
 import ./limits { Limits }
 import ./pacer { Pacer }
 import ./queries { Position, Query }
@@ -121,9 +121,18 @@ pub fn Sender.answer(edit self, query: Query) {
   }
 }
 
+// A try is a request unless it's known to have sent nothing.
+spec fn has_made_a_request() -> Bool {
+  any Server.ask(_, _) returned reply { reply.outcome is not :not_sent }
+}
+
 // The latest request counts from `time` or later, and nothing is sent until then.
 spec fn is_counted_until(pacer: Pacer, time: MonotonicTime) -> Bool {
   pacer.ends.last() is some(end) and time <= end <= pacer.paused_until
+}
+
+spec fn wait_owed_for(reply: Reply, limits: Limits) -> Duration {
+  wait_owed(reply.wait, reply.status is :busy, limits.window)
 }
 
 fn Sender.try_once(edit self, query: Query) -> Reply {
@@ -149,21 +158,21 @@ fn Sender.try_once(edit self, query: Query) -> Reply {
     }
   }
 
-  // The pacer counts each request once. A try that sends nothing leaves it just as it was.
-  claim if any Server.ask(_, _) returned reply { reply.outcome is not :not_sent } {
+  // The pacer counts a request once. Any other try leaves it just as it was.
+  claim if has_made_a_request() {
     @pacer.ends.size == old @pacer.ends.size + 1
   } else {
     identical(@pacer, old @pacer)
   }
 
   // A request is counted from no sooner than its reply, and so is the wait that it asks for.
-  claim after Server.ask(_, _) returned reply {
-    reply.outcome is :not_sent
-      or any Clock.monotonic() returned ended {
+  claim if has_made_a_request() {
+    after Server.ask(_, _) returned reply {
+      any Clock.monotonic() returned ended {
         is_counted_until(@pacer, ended)
-          and @pacer.paused_until
-            >= ended + wait_owed(reply.wait, reply.status is :busy, @limits.window)
+          and @pacer.paused_until >= ended + wait_owed_for(reply, @limits)
       }
+    }
   }
 
   // One that may still be on its way is counted from the end of its timeout.
@@ -178,19 +187,33 @@ fn Sender.try_once(edit self, query: Query) -> Reply {
     }
   }
 
-  // Before this returns, the outcome is on disk, with the grace and the wait that the pacer got.
+  // Before this returns, the try's outcome is on disk, with its wait and its time.
   claim if succeeds {
     after Server.ask(_, _) returned reply {
-      any Journal.save(_, entry) returned _ {
-        entry is :ended(ending)
-          and ending.outcome == reply.outcome
-          and ending.wait == wait_owed(reply.wait, reply.status is :busy, @limits.window)
-          and Clock.now returned ending.at
-          and (reply.outcome is :not_sent
-            or any Clock.monotonic() returned ended { @pacer.ends.last() == ended + ending.grace })
-      }
+      last Journal.save(_, saved) returned _
+        and saved is :ended(ending)
+        and ending.outcome == reply.outcome
+        and ending.wait == wait_owed_for(reply, @limits)
+        and Clock.now returned ending.at
     }
   }
+
+  // If it was a request, that entry also has the grace that the pacer got.
+  claim if succeeds and has_made_a_request() {
+    after Server.ask(_, _) returned _ {
+      last Journal.save(_, saved) returned _
+        and saved is :ended(ending)
+        and any Clock.monotonic() returned ended { @pacer.ends.last() == ended + ending.grace }
+    }
+  }
+
+  // The query gets an answer just if its reply has one.
+  claim @ledger.answers
+    == if succeeds and result.outcome is :answered(value) {
+      old @ledger.answers + [Answer { query, value }]
+    } else {
+      old @ledger.answers
+    }
 
   // The total grows by the query's cost if it's answered, and otherwise stays as it was.
   claim @ledger.spent
