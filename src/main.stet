@@ -55,7 +55,7 @@ Options is cli.Cli {
 
 type Timeout = Duration where it > 0s
 
-table Ending   | exit_code: u8 {
+table Exit     | code: u8 {
   over_budget  | 1
   cannot_start | 2
   refused      | 3
@@ -63,28 +63,18 @@ table Ending   | exit_code: u8 {
   cannot_write | 5
 }
 
-data Failure { ending: Ending, message: LogLine }
+data Failure { exit: Exit, message: LogLine }
 
-fn cannot_start(message: LogLine) -> Failure { Failure { ending: :cannot_start, message } }
+fn cannot_start(message: LogLine) -> Failure { Failure { exit: :cannot_start, message } }
 
 fn cannot_write_ledger(cause: io.Error) -> Failure {
-  Failure { ending: :cannot_write, message: "can't write the ledger: {cause}" }
+  Failure { exit: :cannot_write, message: "can't write the ledger: {cause}" }
 }
 
 fn read_queue(path: Path) -> List<Query> {
-  file = io.read_text(path) catch e { fail cannot_start("{e}") }
-  queries.parse(file) catch e {
+  contents = io.read_text(path) catch e { fail cannot_start("{e}") }
+  queries.parse(contents) catch e {
     fail cannot_start("line {e.line_number}: {e.mistake.message}")
-  }
-}
-
-fn load_ledger<T>(load: fn() -> T fails io.Error | Damaged) -> T {
-  load() catch e {
-    fail cannot_start(match e {
-      io.Error { reason: :busy, .. } => "another run is using the ledger"
-      io.Error(cause) => "can't open the ledger: {cause}"
-      Damaged(damage) => "the ledger is damaged at line {damage.line_number}"
-    })
   }
 }
 
@@ -116,6 +106,7 @@ fn check_history(history: History, options: Options, remote: Server, queue: [Que
   }
 
   if history.ledger.first_conflict(queue) is some(sent) {
+    // A query that reused an answer needn't ever have been sent, so it's said to be answered.
     is_reused = history.ledger.answers.get(sent.position - 1)?.source is not none
     verb = if is_reused { "answered" } else { "sent" }
     fail cannot_start(
@@ -124,8 +115,38 @@ fn check_history(history: History, options: Options, remote: Server, queue: [Que
   }
 }
 
-fn start(options: Options, queue: [Query]) -> Sender {
-  proved require every index, query in queue { query.position == index + 1 }
+// What a run or a plan works from, once it has passed the opening checks.
+data Inputs { queue: List<Query>, remote: Server, history: History }
+
+// The opening steps of both a run and a plan, so that the two are refused in the same words. They
+// differ only in how they `load` the ledger. Whatever that returns beside the history is passed on.
+fn read_inputs<T>(
+  options: Options,
+  load: fn() -> (T, History) fails io.Error | Damaged,
+) -> (T, Inputs) {
+  queue = read_queue(options.file.path())
+  remote = options.remote()
+  (loaded, history) = load() catch e {
+    fail cannot_start(match e {
+      io.Error { reason: :busy, .. } => "another run is using the ledger"
+      io.Error(cause) => "can't open the ledger: {cause}"
+      Damaged(damage) => "the ledger is damaged at line {damage.line_number}"
+    })
+  }
+
+  check_history(history, options, remote, queue)
+  (loaded, Inputs { queue, remote, history })
+}
+
+// Returns the sender, and the queries that it's to answer.
+fn start(options: Options) -> (Sender, List<Query>) {
+  claim if succeeds {
+    any read_queue(_) returned queue { result.1 == queue }
+  }
+
+  claim if succeeds {
+    every index, query in result.1 { query.position == index + 1 }
+  }
 
   // The sender keeps to the analyst's options, and only starts on a file that fits the ledger.
   claim before Sender.new(_, limits, _, history, forget_wait) {
@@ -134,7 +155,9 @@ fn start(options: Options, queue: [Query]) -> Sender {
       and limits.window == options.window
       and limits.timeout == options.timeout
       and forget_wait == options.forget_wait
-      and Ledger.first_conflict(history.ledger, queue) returned none
+      and any read_queue(_) returned queue {
+        Ledger.first_conflict(history.ledger, queue) returned none
+      }
   }
 
   // Answers and holds are never taken to another address, unless the server has moved.
@@ -144,36 +167,43 @@ fn start(options: Options, queue: [Query]) -> Sender {
     }
   }
 
-  remote = options.remote()
-  (file, history) = load_ledger(() => journal.open(options.ledger.path()))
-  check_history(history, options, remote, queue)
-  if file.is_empty() {
+  (open_journal, inputs) = read_inputs(options, () => journal.open(options.ledger.path()))
+  if open_journal.is_empty() {
     Log.line("paced: starting a new ledger in {system.unquoted_line(options.ledger.text())}")
   }
 
-  Sender.new(remote, options.limits(), file, history, options.forget_wait) catch e {
+  Inputs { queue, remote, history } = take inputs
+  sending = Sender.new(
+    remote,
+    options.limits(),
+    open_journal,
+    history,
+    options.forget_wait,
+  ) catch e {
     fail cannot_write_ledger(e)
   }
+
+  (sending, queue)
 }
 
 fn print(text: Str) {
   io.write_stdout(text) catch e {
-    fail Failure { ending: :cannot_write, message: "can't print the answers: {e}" }
+    fail Failure { exit: :cannot_write, message: "can't print the answers: {e}" }
   }
 }
 
 fn explain(stop: sender.Stop, query: Query, remaining: Int) -> Failure {
   match stop {
     :over_budget => Failure {
-      ending: :over_budget,
+      exit: :over_budget,
       message: "stopped before query {query.position}, which costs {query.cost} with {remaining} remaining",
     }
     :refused(reason) => Failure {
-      ending: :refused,
+      exit: :refused,
       message: "query {query.position} was refused: {reason}",
     }
     :out_of_tries(reason) => Failure {
-      ending: :no_answer,
+      exit: :no_answer,
       message: "query {query.position} got no answer, and can safely be sent again: {reason}",
     }
   }
@@ -219,7 +249,7 @@ fn send_queue(edit sending: Sender, queue: [Query], budget: queries.Micros, reus
 }
 
 fn report_failure(failure: Failure) -> u8 {
-  io.report(failure.ending.exit_code, "paced: {failure.message}")
+  io.report(failure.exit.code, "paced: {failure.message}")
 }
 
 fn run(options: Options) -> u8 {
@@ -227,8 +257,8 @@ fn run(options: Options) -> u8 {
   claim before io.write_stdout(_) { start returned _ }
   claim before send_queue(_, _, _, reuse) { reuse == options.reuse }
 
-  queue = read_queue(options.file.path())
-  var sending = start(options, queue), exit_code: u8 = 0
+  var (sending, queue) = start(options)
+  var exit_code: u8 = 0
   send_queue(edit sending, queue, options.budget, options.reuse) catch failure {
     exit_code = report_failure(failure)
   }
@@ -236,7 +266,12 @@ fn run(options: Options) -> u8 {
   io.report(exit_code, "paced: {report.summary(sending.ledger, queue.size, options.budget)}")
 }
 
-// Makes the same checks as `run`, in the same order.
+fn peek_history(folder: Path) -> History {
+  saved = journal.peek(folder)
+  if saved is none { Log.line("paced: no ledger yet, so this plans a first run") }
+  saved else History { ledger: Ledger.new() }
+}
+
 fn show_plan(options: Options) -> u8 {
   // A plan is of the analyst's options, and of a file that fits the ledger.
   claim before plan.of(accounts, queue, budget, reuse) {
@@ -248,23 +283,16 @@ fn show_plan(options: Options) -> u8 {
   // Nothing is printed from a ledger until it has passed the opening checks.
   claim before io.write_stdout(_) { check_history returned _ }
 
-  queue = read_queue(options.file.path())
-  remote = options.remote()
-  saved = load_ledger(() => journal.peek(options.ledger.path()))
-  if saved is none { Log.line("paced: no ledger yet, so this plans a first run") }
-
-  history = saved else History { ledger: Ledger.new() }
-  check_history(history, options, remote, queue)
-
-  planned = plan.of(history.ledger, queue, options.budget, options.reuse)
+  (_, inputs) = read_inputs(options, () => ((), peek_history(options.ledger.path())))
+  planned = plan.of(inputs.history.ledger, inputs.queue, options.budget, options.reuse)
   now = Clock.now()
-  earlier = carryover.of(history, options.limits(), options.forget_wait, now)
+  earlier = carryover.of(inputs.history, options.limits(), options.forget_wait, now)
   seconds = earlier.seconds_to_send(planned.send_count(), now)
-  var exit_code: u8 = if planned.stops_at_budget() { Ending.over_budget.exit_code } else { 0 }
+  var exit_code: u8 = if planned.stops_at_budget() { Exit.over_budget.code } else { 0 }
 
   io.write_stdout(report.plan_header + report.plan_rows(planned)) catch e {
     exit_code =
-      report_failure(Failure { ending: :cannot_write, message: "can't print the plan: {e}" })
+      report_failure(Failure { exit: :cannot_write, message: "can't print the plan: {e}" })
   }
 
   io.report(exit_code, "paced: {report.plan_summary(planned, seconds)}")

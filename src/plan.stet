@@ -161,8 +161,10 @@ pub fn Plan.stops_at_budget(self) -> Bool {
   @rows.any(row => row.state is not :answered and not row.is_reused and not row.will_send)
 }
 
-// Takes the ledger through the file as a run does whose server answers every request. It allows
-// just the queries that the plan would send, and has the plan's total after each answer.
+// Nothing calls this. It exists for its claim, which is the proof that a run keeps to its plan.
+//
+// It takes the ledger through the file as a run does whose server answers every request. The ledger
+// allows just the queries that the plan would send, and has the plan's total after each answer.
 pub fn a_run_keeps_to_its_plan(
   take accounts: Ledger,
   queue: [Query],
