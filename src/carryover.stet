@@ -10,15 +10,15 @@ pub type Carryover { latest: List<Ending>, limits: Limits }
 
 // What's left for a run that starts at `started`.
 pub fn of(history: History, limits: Limits, forget_wait: Bool, started: Moment) -> Carryover {
-  var endings = history.request_endings
-  if history.cut_off is some(request) {
-    endings.push(cut_off_ending(request, limits.timeout, started))
-  }
-
-  first = max(endings.size - limits.max_requests, 0)
-  var latest = endings.split_off(first)
+  room = limits.max_requests - if history.cut_off is none { 0 } else { 1 }
+  first = max(history.request_endings.size - room, 0)
+  var latest = copy history.request_endings[first..]
   for index in 0..latest.size {
     if forget_wait or first + index < history.forgotten { latest[index].wait = 0s }
+  }
+
+  if history.cut_off is some(request) {
+    latest.push(cut_off_ending(request, limits.timeout, started))
   }
 
   Carryover { latest, limits }
