@@ -2,7 +2,7 @@
 import ./address { Address }
 import ./entry { Damaged, Ending, Entry, Request }
 import ./history_spec { is_history_of }
-import ./ledger { Ledger, Outcome }
+import ./ledger { Ledger }
 
 pub data History {
   ledger: Ledger,
@@ -27,11 +27,9 @@ pub fn replay(entries: [Entry]) -> History {
 
     damaged = Damaged { line_number: index + 1 }
     match entry {
-      :sent(request) => history.add_request(
-        request,
-        ending_of(entries, index),
-      ) catch ledger.Refusal(_) {
-        fail damaged
+      :sent(request) => {
+        ending = ending_of(entries, index)
+        history.add_request(request, ending) catch ledger.Refusal(_) { fail damaged }
       }
       :ended(_) => if not ends_a_request(entries, index) { fail damaged }
       :server(address) => history.address = address

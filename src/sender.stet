@@ -1,5 +1,6 @@
 // Takes a query through its tries: reserve the cost, wait for a turn, write it down, send, settle.
-// Or gives it an earlier query's answer, which only has to be written down.
+// Or gives it an earlier query's answer, which only has to be written down. `Sender.new` is in
+// resume.stet.
 part resume
 
 import backoff
